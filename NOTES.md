@@ -1,0 +1,14 @@
+# Notes
+
+## Open questions
+- **Is the fallback one of the candidates?** Here it's a controller of its own, so that "a ruled-out candidate stays out" has no exception. To have its gains compete too, list them as a candidate as well.
+- **Does a reset end the fallback's turn at once?** Here it doesn't. Leaving the fallback is a voluntary switch, which needs the stay and the margin.
+- **Is the margin a difference or a ratio?** Here it's a difference between scores. All scores fade toward zero while the process is quiet, where a ratio would switch on noise.
+
+## Rules that always hold
+1. Exactly one controller is in charge, and it's never a ruled-out candidate.
+2. A controller that isn't ruled out loses control only after its minimum stay, and only to a candidate that beats it by the margin.
+3. A candidate that scores over the limit is ruled out, and stays out until I reset it.
+4. The fallback takes over when no candidate remains, and at no other time.
+5. A handover doesn't bump the output.
+6. A call that's refused, such as one with a broken reading, changes nothing.

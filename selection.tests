@@ -1,0 +1,64 @@
+const rules = Rules { minimum_stay: 10s, margin: 0.25, score_limit: 2.0 }
+
+fn outperformed(from: Controller, to: Size) -> Handover {
+  Handover { from, to: :candidate(to), reason: :outperformed }
+}
+
+fn ruled_out(from: Size, to: Controller) -> Handover {
+  Handover { from: :candidate(from), to, reason: :ruled_out }
+}
+
+test "a better candidate waits for the whole stay, which then starts again" {
+  var selector = Selector(2, rules)
+  expect selector.review(10s - 1us, [1.0, 0.0], 0.0) is none
+  expect selector.review(1us, [1.0, 0.0], 0.0) == outperformed(:candidate(0), 1)
+  expect selector.review(9s, [0.0, 1.0], 0.0) is none
+  expect selector.review(1s, [0.0, 1.0], 0.0) == outperformed(:candidate(1), 0)
+}
+
+test "a better candidate needs the whole margin" {
+  var selector = Selector(2, rules)
+  expect selector.review(1h, [1.0, 0.76], 0.0) is none
+  expect selector.review(1s, [1.0, 0.75], 0.0) == outperformed(:candidate(0), 1)
+}
+
+test "the earliest of equal rivals wins, but none of them unseats an equal" {
+  var selector = Selector(3, Rules { ..rules, margin: 0.0 })
+  expect selector.review(1h, [1.0, 0.5, 0.5], 0.0) == outperformed(:candidate(0), 1)
+  expect selector.review(1h, [0.5, 0.5, 0.5], 0.0) is none
+}
+
+test "a candidate over the limit is replaced with no stay and no margin" {
+  var selector = Selector(2, rules)
+  expect selector.review(1s, [2.0, 2.0], 0.0) is none
+  expect selector.review(1s, [2.01, 2.0], 0.0) == ruled_out(0, :candidate(1))
+}
+
+test "a ruled-out candidate stays out, however well it scores, until it's reset" {
+  var selector = Selector(3, rules)
+  expect selector.review(1s, [1.0, 3.0, 3.0], 0.0) is none
+  expect selector.review(1h, [1.0, 0.0, 0.5], 0.0) is none
+  selector.reset(2)
+  expect selector.review(1s, [1.0, 0.0, 0.5], 0.0) == outperformed(:candidate(0), 2)
+}
+
+test "the fallback takes over when none remain, and is never ruled out" {
+  var selector = Selector(2, rules)
+  expect selector.review(1s, [3.0, 3.0], 9.0) == ruled_out(0, :fallback)
+  expect selector.review(1h, [0.0, 0.0], 9.0) is none
+}
+
+test "leaving the fallback needs the stay and the margin" {
+  var selector = Selector(1, rules)
+  expect selector.review(1s, [3.0], 1.0) == ruled_out(0, :fallback)
+  selector.reset(0)
+  expect selector.review(9s, [0.0], 1.0) is none
+  expect selector.review(1s, [0.9], 1.0) is none
+  expect selector.review(1s, [0.5], 1.0) == outperformed(:fallback, 0)
+}
+
+test "the fallback runs an empty bank" {
+  var selector = Selector(0, rules)
+  expect selector.review(1h, [], 9.0) is none
+  expect selector.in_charge == :fallback
+}

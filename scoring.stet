@@ -22,6 +22,7 @@ pub type Scorecard {
   mean_demand: F64 = 0.0,
   pub readonly score: F64 = 0.0,
 }
+  claim @score.is_finite()
 
 // Begins as if the controller had been holding the process on target at the given sample.
 pub fn Scorecard.new(gains: Gains, period: Duration, start: Sample) -> Scorecard {
@@ -34,8 +35,6 @@ pub fn Scorecard.new(gains: Gains, period: Duration, start: Sample) -> Scorecard
 
 // Returns the card with one more sample in it, or none if its numbers would overflow.
 pub fn Scorecard.after(self, sample: Sample, yardstick: Yardstick) -> Scorecard? {
-  claim if result is some(card) { card.score.is_finite() }
-
   var controller = @controller
   error = controller.follow(sample.applied)
   target = sample.measurement + error

@@ -3,6 +3,15 @@
 // A candidate is known by its position in the bank, from 0.
 pub type Controller = candidate(Size) | fallback
 
+Controller is Shown {
+  fn text(self) -> Text {
+    match self {
+      :candidate(index) => "candidate {index}"
+      :fallback => "the fallback"
+    }
+  }
+}
+
 pub type Reason = outperformed | ruled_out
 
 // The reason says why `from` lost control.
@@ -51,7 +60,7 @@ pub fn Selector.review(
   fallback_score: F64,
 ) -> Handover? {
   require scores.size == @is_out.size
-  require scores.all(score => score.is_finite())
+  proved require scores.all(score => score.is_finite())
 
   @stay += elapsed
   for index, score in scores {

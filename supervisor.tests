@@ -1,0 +1,87 @@
+const gentle = Gains { proportional: 1.0, integral: 0.25 }
+const brisk = Gains { proportional: 4.0, integral: 1.0 }
+const rest = Sample { applied: 10.0, measurement: 50.0 }
+const usual = Settings { period: 1s, memory: 10s, tolerance: 1.0, minimum_stay: 3s }
+
+// To the gentle controller this is an error of 8 from a target that didn't move.
+const upset = Sample { applied: 20.0, measurement: 42.0 }
+
+fn new_bank(settings: Settings = usual) -> Supervisor {
+  Supervisor([gentle, brisk], gentle, settings, rest)
+}
+
+test "the first candidate keeps a quiet process" {
+  var bank = new_bank()
+  for _ in 0..10 { expect bank.observe(rest) is none }
+  expect bank.in_charge() == :candidate(0) and bank.stay() == 10s
+  expect bank.scores() == [0.0, 0.0] and bank.ruled_out() == [false, false]
+}
+
+test "a poor candidate is ruled out and replaced" {
+  var bank = new_bank()
+  expect bank.observe(upset)
+    == Handover { from: :candidate(0), to: :candidate(1), reason: :ruled_out }
+  expect bank.ruled_out() == [true, false] and bank.stay() == 0s
+  expect bank.fallback_score() == bank.scores()[0]
+}
+
+test "a reset only lasts once the candidate's score has recovered" {
+  var bank = new_bank()
+  _ = bank.observe(upset)
+  bank.reset(0)
+  _ = bank.observe(upset)
+  expect bank.ruled_out()[0]
+
+  for _ in 0..100 { _ = bank.observe(upset) }
+  expect bank.ruled_out()[0] and bank.scores()[0] < 0.1
+  bank.reset(0)
+  _ = bank.observe(upset)
+  expect not bank.ruled_out()[0]
+}
+
+test "only a candidate that exists can be reset" {
+  var bank = new_bank()
+  expect bank.reset(-1) fails NoSuchCandidate { index: -1 }
+  expect bank.reset(2) fails NoSuchCandidate { index: 2 }
+}
+
+test "a refused sample changes nothing" {
+  var bank = new_bank()
+  broken = each(F64.nan(), F64.infinity())
+  expect bank.observe(Sample { ..upset, applied: broken }) fails :not_finite
+  expect bank.observe(Sample { ..upset, measurement: broken }) fails :not_finite
+  expect bank.observe(Sample { ..upset, measurement: 1e200 }) fails :too_large
+  expect bank == new_bank()
+}
+
+test "a sample that only overflows the fallback's score changes nothing" {
+  before = Supervisor([brisk], Gains { proportional: 0.0, integral: 1e-200 }, usual, rest)
+  var bank = copy before
+  expect bank.observe(upset) fails :too_large
+  expect bank == before
+}
+
+test "a bad setting is named" {
+  bad = each(-1.0, F64.nan())
+  expect new_bank(Settings { ..usual, period: 0s }) fails :bad_setting(:period)
+  expect new_bank(Settings { ..usual, memory: 0s }) fails :bad_setting(:memory)
+  expect new_bank(Settings { ..usual, minimum_stay: -1s }) fails :bad_setting(:minimum_stay)
+  expect new_bank(Settings { ..usual, margin: bad }) fails :bad_setting(:margin)
+  expect new_bank(Settings { ..usual, score_limit: bad }) fails :bad_setting(:score_limit)
+  expect new_bank(Settings { ..usual, effort_weight: bad }) fails :bad_setting(:effort_weight)
+  for tolerance in [bad, 0.0, 1e-200, 1e200] {
+    expect new_bank(Settings { ..usual, tolerance }) fails :bad_setting(:tolerance)
+  }
+}
+
+test "a bad bank or start is refused" {
+  crossed = Gains { proportional: 1.0, integral: -1.0 }
+  cooler = Gains { proportional: -1.0, integral: -1.0 }
+  expect Supervisor([gentle, crossed], gentle, usual, rest) fails :bad_gains(:candidate(1))
+  expect Supervisor([gentle], crossed, usual, rest) fails :bad_gains(:fallback)
+  expect Supervisor([gentle, cooler], gentle, usual, rest) fails :opposes_fallback(1)
+  expect Supervisor([], gentle, usual, Sample { ..rest, applied: F64.nan() }) fails :bad_start
+  expect Supervisor([cooler], cooler, usual, rest).in_charge() == :candidate(0)
+}
+
+expect "{SetupError.bad_setting(:margin)}" == "margin has to be zero or more"

@@ -38,4 +38,7 @@ pub fn Pi.follow(edit self, applied: F64) -> F64 {
   error
 }
 
+// Advances by one sample as if it had answered this error with the applied output.
+pub fn Pi.align(edit self, applied: F64, error: F64) { @baseline = applied - @proportional * error }
+
 fn Pi.total_gain(self) -> F64 { @proportional + @integral_per_sample }

@@ -1,13 +1,15 @@
 // Scores a bank of proportional-integral controllers against the same live data, and hands control
 // to one that's clearly better. It needs no model of the process.
 //
-// Once a period, pass the output that was applied and the measurement to `observe`.
+// Once a period, ask `command` for an output and apply it, and then pass what was applied and the
+// measurement to `observe`.
 
 pub module
 
 // A panic would leave the caller's process with no controller.
 must not panic
 
+import ./driving { Driver }
 import ./pi { Pi }
 import ./scoring { Scorecard, Yardstick }
 import ./selection { Rules, Selector }
@@ -55,13 +57,16 @@ NoSuchCandidate is Shown {
 }
 
 pub type Supervisor {
+  candidates: List<Gains>,
+  fallback: Gains,
   period: Duration,
   yardstick: Yardstick,
   cards: List<Scorecard>,
   fallback_card: Scorecard,
   selector: Selector,
+  driver: Driver,
 }
-  claim @cards.size == @selector.is_out.size
+  claim @cards.size == @candidates.size and @cards.size == @selector.is_out.size
 
 // The first candidate begins in charge. `start` is the latest sample, which is best taken at rest.
 pub fn Supervisor.new(
@@ -82,6 +87,8 @@ pub fn Supervisor.new(
   }
 
   Supervisor {
+    candidates,
+    fallback,
     period,
     yardstick: Yardstick {
       newest_weight: -(-period.float_seconds() / settings.memory.float_seconds()).expm1(),
@@ -91,7 +98,15 @@ pub fn Supervisor.new(
     cards: candidates.map(gains => Scorecard(gains, period, start)),
     fallback_card: Scorecard(fallback, period, start),
     selector: Selector(candidates.size, rules),
+    driver: Driver.at_rest(candidates.first() else fallback, period, start.applied),
   }
+}
+
+// Returns the output that the controller in charge asks for. After a handover, or a period with no
+// command, that's the output that was last applied, and the controller carries on from it.
+pub fn Supervisor.command(edit self, target: F64, measurement: F64) -> F64 fails ReadingError {
+  if not (target.is_finite() and measurement.is_finite()) { fail :not_finite }
+  @driver.command(target - measurement) else fail :too_large
 }
 
 // Scores every controller on one period's sample, rules out the candidates that are over the limit,
@@ -102,7 +117,14 @@ pub fn Supervisor.observe(edit self, sample: Sample) -> Handover? fails ReadingE
   @fallback_card = @fallback_card.after(sample, @yardstick) else fail :too_large
   @cards = cards
 
-  @selector.review(@period, @scores(), @fallback_card.score)
+  handover = @selector.review(@period, @scores(), @fallback_card.score)
+  if handover is none {
+    @driver.follow(sample.applied)
+  } else {
+    @driver = Driver.taking_over(@gains(), @period, sample.applied)
+  }
+
+  handover
 }
 
 // Lets a ruled-out candidate compete again. It was scored while it was out, so the next sample
@@ -113,6 +135,14 @@ pub fn Supervisor.reset(edit self, index: Int) fails NoSuchCandidate {
 }
 
 pub fn Supervisor.in_charge(self) -> Controller { @selector.in_charge }
+
+// The gains of the controller in charge.
+pub fn Supervisor.gains(self) -> Gains {
+  match @in_charge() {
+    :candidate(index) => @candidates[index]
+    :fallback => @fallback
+  }
+}
 
 // How long the present controller has been in charge: one period for each sample.
 pub fn Supervisor.stay(self) -> Duration { @selector.stay }

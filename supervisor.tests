@@ -25,6 +25,31 @@ test "a poor candidate is ruled out and replaced" {
   expect bank.fallback_score() == bank.scores()[0]
 }
 
+test "the first command is the first candidate's, or with none, the fallback's" {
+  var bank = new_bank(), empty = Supervisor([], brisk, usual, rest)
+  expect bank.command(54.0, 50.0) == 15.0
+  expect empty.command(54.0, 50.0) == 30.0
+}
+
+test "a handover keeps the applied output, and then uses the new gains" {
+  rivals = each(1, 0)
+  var bank = Supervisor([gentle, brisk][..1 + rivals], brisk, usual, rest)
+  _ = bank.command(90.0, 42.0)
+  expect bank.observe(upset) is not none
+  expect bank.gains() == brisk
+  expect bank.command(50.0, 42.0) == 20.0
+  expect bank.observe(upset) is none
+  expect bank.command(50.0, 42.0) == 28.0
+}
+
+test "a refused command changes nothing" {
+  var bank = new_bank()
+  expect bank.command(F64.nan(), 0.0) fails :not_finite
+  expect bank.command(0.0, F64.infinity()) fails :not_finite
+  expect bank.command(F64.max_value(), 0.0) fails :too_large
+  expect bank == new_bank()
+}
+
 test "a reset only lasts once the candidate's score has recovered" {
   var bank = new_bank()
   _ = bank.observe(upset)

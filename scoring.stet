@@ -6,17 +6,20 @@
 import ./pi { Gains, Pi }
 
 pub data Sample {
-  applied: F64,      // What the actuator was really given, after any limits.
+  applied: F64,      // The output that was sent to the actuator.
   measurement: F64,  // The reading that was taken just before that output was applied.
 }
 
+// The range of outputs that the actuator accepts. Either end may be infinite.
+pub data Limits { low: F64, high: F64 }
+
 // What all the scores in a bank have in common.
-pub data Yardstick { newest_weight: F64, tolerance: F64, effort_weight: F64 }
+pub data Yardstick { newest_weight: F64, tolerance: F64, limits: Limits }
 
 // The means are fading ones, so that a score follows a process that changes.
 pub type Scorecard {
   controller: Pi,
-  last_applied: F64,
+  last_target: F64,
   mean_target: F64,
   mean_cost: F64 = 0.0,
   mean_demand: F64 = 0.0,
@@ -28,7 +31,7 @@ pub type Scorecard {
 pub fn Scorecard.new(gains: Gains, period: Duration, start: Sample) -> Scorecard {
   Scorecard {
     controller: Pi(gains, period, start.applied),
-    last_applied: start.applied,
+    last_target: start.measurement,
     mean_target: start.measurement,
   }
 }
@@ -36,20 +39,34 @@ pub fn Scorecard.new(gains: Gains, period: Duration, start: Sample) -> Scorecard
 // Returns the card with one more sample in it, or none if its numbers would overflow.
 pub fn Scorecard.after(self, sample: Sample, yardstick: Yardstick) -> Scorecard? {
   var controller = @controller
-  error = controller.follow(sample.applied)
-  target = sample.measurement + error
-  effort = yardstick.effort_weight * (sample.applied - @last_applied)
+  exact_target = sample.measurement + controller.follow(sample.applied)
+
+  // Many targets explain an output that's at a limit, so this takes the one that moved least. The
+  // exact one would chase the measurement, and flatter a controller that swings between the limits.
+  wanted = @controller.output(@last_target - sample.measurement)
+  target = if yardstick.limits.cut(wanted, sample.applied) { @last_target } else { exact_target }
 
   // The demand is how far the target moves, and not its size, which would depend on where the
   // measurement's scale has its zero.
   weight = yardstick.newest_weight
   mean_target = blend(@mean_target, target, weight)
-  mean_cost = blend(@mean_cost, square(error) + square(effort), weight)
+  mean_cost = blend(@mean_cost, square(target - sample.measurement), weight)
   mean_demand = blend(@mean_demand, square(target - @mean_target), weight)
   score = (mean_cost / (mean_demand + square(yardstick.tolerance))).sqrt()
-  if not (score.is_finite() and mean_demand.is_finite()) { return none }
+  if not (score.is_finite() and mean_demand.is_finite() and exact_target.is_finite()) {
+    return none
+  }
 
-  Scorecard { controller, last_applied: sample.applied, mean_target, mean_cost, mean_demand, score }
+  Scorecard { controller, last_target: target, mean_target, mean_cost, mean_demand, score }
+}
+
+pub fn Limits.nearest(self, output: F64) -> F64 {
+  if output < @low { @low } else if output > @high { @high } else { output }
+}
+
+// Whether a limit explains why the applied output fell short of the wanted one.
+fn Limits.cut(self, wanted: F64, applied: F64) -> Bool {
+  wanted <= applied <= @low or @high <= applied <= wanted
 }
 
 fn blend(mean: F64, newest: F64, weight: F64) -> F64 { mean + weight * (newest - mean) }

@@ -1,6 +1,8 @@
 const gains = Gains { proportional: 1.0, integral: 1.0 }
 const rest = Sample { applied: 10.0, measurement: 50.0 }
-const plain = Yardstick { newest_weight: 0.25, tolerance: 4.0, effort_weight: 0.0 }
+const limits = Limits { low: 0.0, high: 100.0 }
+const no_limits = Limits { low: -F64.infinity(), high: F64.infinity() }
+const plain = Yardstick { newest_weight: 0.25, tolerance: 4.0, limits: no_limits }
 
 fn score_of(samples: [Sample], yardstick: Yardstick = plain, start: Sample = rest) -> F64? {
   var card = Scorecard(gains, 1s, start)
@@ -14,13 +16,31 @@ test "one step scores what it does by hand" {
   // The output rises by 12, so the error and the target's move are both 6. A quarter of 36 is 9.
   step = Sample { ..rest, applied: 22.0 }
   expect score_of([step]) == (9.0 / (9.0 + 16.0)).sqrt()
-  expect score_of([step], Yardstick { ..plain, effort_weight: 0.5 }) == (18.0 / 25.0).sqrt()
 }
 
 test "a measurement that runs against the output scores worse than one that follows it" {
   followed = score_of([Sample { applied: 22.0, measurement: 56.0 }]) else panic("it's small")
   opposed = score_of([Sample { applied: 22.0, measurement: 44.0 }]) else panic("it's small")
   expect followed < 0.5 and opposed == 0.75
+}
+
+test "a steady target is recovered even while the output is at a limit" (readings: List<u8>) {
+  direction = each(1.0, -1.0)
+  signed = Gains { proportional: 3.0 * direction, integral: direction }
+  var controller = Pi(signed, 1s, rest.applied), card = Scorecard(signed, 1s, rest)
+  for reading in readings {
+    measurement = F64(reading)
+    applied = controller.output(50.0 - measurement).clamp(0.0, 100.0)
+    _ = controller.follow(applied)
+    card = card.after(Sample { applied, measurement }, Yardstick { ..plain, limits })
+      else panic("it's small")
+    expect (card.last_target - 50.0).abs() < 1e-9
+  }
+}
+
+test "an output at a limit moves the target if the old one can't explain it" {
+  jump = Sample { ..rest, applied: each(0.0, 100.0) }
+  expect score_of([jump], Yardstick { ..plain, limits }) == score_of([jump])
 }
 
 test "old trouble is forgotten" {

@@ -17,6 +17,7 @@ import ./tuning
 
 pub type Gains = pi.Gains
 pub type Sample = scoring.Sample
+pub type Limits = scoring.Limits
 pub type Controller = selection.Controller
 pub type Handover = selection.Handover
 pub type Reason = selection.Reason
@@ -93,7 +94,7 @@ pub fn Supervisor.new(
     yardstick: Yardstick {
       newest_weight: -(-period.float_seconds() / settings.memory.float_seconds()).expm1(),
       tolerance: settings.tolerance,
-      effort_weight: settings.effort_weight,
+      limits: settings.output_limits,
     },
     cards: candidates.map(gains => Scorecard(gains, period, start)),
     fallback_card: Scorecard(fallback, period, start),
@@ -102,11 +103,13 @@ pub fn Supervisor.new(
   }
 }
 
-// Returns the output that the controller in charge asks for. After a handover, or a period with no
-// command, that's the output that was last applied, and the controller carries on from it.
+// Returns the output that the controller in charge asks for, within the output limits. After a
+// handover, or a period with no command, it asks for the output that was last applied, and carries
+// on from there.
 pub fn Supervisor.command(edit self, target: F64, measurement: F64) -> F64 fails ReadingError {
   if not (target.is_finite() and measurement.is_finite()) { fail :not_finite }
-  @driver.command(target - measurement) else fail :too_large
+  output = @driver.command(target - measurement) else fail :too_large
+  @yardstick.limits.nearest(output)
 }
 
 // Scores every controller on one period's sample, rules out the candidates that are over the limit,

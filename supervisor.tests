@@ -1,7 +1,14 @@
 const gentle = Gains { proportional: 1.0, integral: 0.25 }
 const brisk = Gains { proportional: 4.0, integral: 1.0 }
 const rest = Sample { applied: 10.0, measurement: 50.0 }
-const usual = Settings { period: 1s, memory: 10s, tolerance: 1.0, minimum_stay: 3s }
+
+const usual = Settings {
+  period: 1s,
+  output_limits: Limits { low: 0.0, high: 100.0 },
+  memory: 10s,
+  tolerance: 1.0,
+  minimum_stay: 3s,
+}
 
 // To the gentle controller this is an error of 8 from a target that didn't move.
 const upset = Sample { applied: 20.0, measurement: 42.0 }
@@ -40,6 +47,12 @@ test "a handover keeps the applied output, and then uses the new gains" {
   expect bank.command(50.0, 42.0) == 20.0
   expect bank.observe(upset) is none
   expect bank.command(50.0, 42.0) == 28.0
+}
+
+test "a command stays within the output limits" {
+  var bank = new_bank()
+  expect bank.command(500.0, 50.0) == 100.0
+  expect bank.command(-500.0, 50.0) == 0.0
 }
 
 test "a refused command changes nothing" {
@@ -93,7 +106,8 @@ test "a bad setting is named" {
   expect new_bank(Settings { ..usual, minimum_stay: -1s }) fails :bad_setting(:minimum_stay)
   expect new_bank(Settings { ..usual, margin: bad }) fails :bad_setting(:margin)
   expect new_bank(Settings { ..usual, score_limit: bad }) fails :bad_setting(:score_limit)
-  expect new_bank(Settings { ..usual, effort_weight: bad }) fails :bad_setting(:effort_weight)
+  output_limits = Limits { low: 0.0, high: bad }
+  expect new_bank(Settings { ..usual, output_limits }) fails :bad_setting(:output_limits)
   for tolerance in [bad, 0.0, 1e-200, 1e200] {
     expect new_bank(Settings { ..usual, tolerance }) fails :bad_setting(:tolerance)
   }

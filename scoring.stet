@@ -13,8 +13,15 @@ pub data Sample {
 // The range of outputs that the actuator accepts. Either end may be infinite.
 pub data Limits { low: F64, high: F64 }
 
+pub type Share = F64 where 0.0 <= it <= 1.0
+
 // What all the scores in a bank have in common.
-pub data Yardstick { newest_weight: F64, tolerance: F64, limits: Limits }
+pub data Yardstick {
+  newest_weight: F64,  // The latest sample's share of each mean.
+  retention: Share,    // The share of a score that's still there a sample later.
+  tolerance: F64,
+  limits: Limits,
+}
 
 // The means are fading ones, so that a score follows a process that changes.
 pub type Scorecard {
@@ -52,12 +59,22 @@ pub fn Scorecard.after(self, sample: Sample, yardstick: Yardstick) -> Scorecard?
   mean_target = blend(@mean_target, target, weight)
   mean_cost = blend(@mean_cost, square(target - sample.measurement), weight)
   mean_demand = blend(@mean_demand, square(target - @mean_target), weight)
-  score = (mean_cost / (mean_demand + square(yardstick.tolerance))).sqrt()
-  if not (score.is_finite() and mean_demand.is_finite() and exact_target.is_finite()) {
+  recent = (mean_cost / (mean_demand + square(yardstick.tolerance))).sqrt()
+  if not (recent.is_finite() and mean_demand.is_finite() and exact_target.is_finite()) {
     return none
   }
 
+  // Any high gain looks good once another controller has calmed the process. If its bad score
+  // weren't remembered, it would win control straight back and oscillate again.
+  score = max(recent, @score * yardstick.retention)
   Scorecard { controller, last_target: target, mean_target, mean_cost, mean_demand, score }
+}
+
+// Forgets any part of the score that's over the limit. The means stay as they are.
+pub fn Scorecard.forgive(edit self, limit: F64) {
+  require limit >= 0.0
+
+  if @score > limit { @score = limit }
 }
 
 pub fn Limits.nearest(self, output: F64) -> F64 {

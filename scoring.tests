@@ -2,7 +2,7 @@ const gains = Gains { proportional: 1.0, integral: 1.0 }
 const rest = Sample { applied: 10.0, measurement: 50.0 }
 const limits = Limits { low: 0.0, high: 100.0 }
 const no_limits = Limits { low: -F64.infinity(), high: F64.infinity() }
-const plain = Yardstick { newest_weight: 0.25, tolerance: 4.0, limits: no_limits }
+const plain = Yardstick { newest_weight: 0.25, retention: 0.0, tolerance: 4.0, limits: no_limits }
 
 fn score_of(samples: [Sample], yardstick: Yardstick = plain, start: Sample = rest) -> F64? {
   var card = Scorecard(gains, 1s, start)
@@ -46,6 +46,13 @@ test "an output at a limit moves the target if the old one can't explain it" {
 test "old trouble is forgotten" {
   samples = List.filled(200, Sample { applied: 90.0, measurement: 20.0 })
   expect score_of(samples) is some(score) and score < 1e-9
+}
+
+test "a bad score fades no faster than its retention allows" {
+  trouble = Sample { applied: 22.0, measurement: 44.0 }
+  flattering = Sample { applied: 22.0, measurement: 900.0 }
+  expect score_of([trouble, flattering]) is some(score) and score < 0.01
+  expect score_of([trouble, flattering], Yardstick { ..plain, retention: 0.5 }) == 0.375
 }
 
 fn shifted(sample: Sample) -> Sample {

@@ -68,6 +68,7 @@ pub type Supervisor {
   driver: Driver,
 }
   claim @cards.size == @candidates.size and @cards.size == @selector.is_out.size
+  claim @selector.rules.score_limit >= 0.0
 
 // The first candidate begins in charge. `start` is the latest sample, which is best taken at rest.
 pub fn Supervisor.new(
@@ -92,7 +93,8 @@ pub fn Supervisor.new(
     fallback,
     period,
     yardstick: Yardstick {
-      newest_weight: -(-period.float_seconds() / settings.memory.float_seconds()).expm1(),
+      newest_weight: 1.0 - share_left(period, settings.averaging_time),
+      retention: share_left(period, settings.memory),
       tolerance: settings.tolerance,
       limits: settings.output_limits,
     },
@@ -130,11 +132,12 @@ pub fn Supervisor.observe(edit self, sample: Sample) -> Handover? fails ReadingE
   handover
 }
 
-// Lets a ruled-out candidate compete again. It was scored while it was out, so the next sample
-// rules it out again if it's still over the limit.
+// Lets a ruled-out candidate compete again. It keeps its score, up to the limit, so it still has
+// to earn control. The next sample rules it out again if it's still tracking too badly.
 pub fn Supervisor.reset(edit self, index: Int) fails NoSuchCandidate {
   if not (0 <= index < @cards.size) { fail NoSuchCandidate { index } }
   @selector.reset(index)
+  @cards[index].forgive(@selector.rules.score_limit)
 }
 
 pub fn Supervisor.in_charge(self) -> Controller { @selector.in_charge }
@@ -168,6 +171,15 @@ fn check_bank(candidates: [Gains], fallback: Gains, period: Duration) fails Setu
     // moving and could never rule it out.
     if (gains.integral > 0.0) != (fallback.integral > 0.0) { fail :opposes_fallback(index) }
   }
+}
+
+// What's left after one period of something that fades with this time constant.
+fn share_left(period: Duration, time_constant: Duration) -> scoring.Share {
+  require period > 0s, time_constant > 0s
+
+  rate = period.float_seconds() / time_constant.float_seconds()
+  prove 0.0 <= rate <= 1e20
+  1.0 / (1.0 + rate)
 }
 
 fn is_finite(sample: Sample) -> Bool {

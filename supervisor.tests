@@ -5,7 +5,8 @@ const rest = Sample { applied: 10.0, measurement: 50.0 }
 const usual = Settings {
   period: 1s,
   output_limits: Limits { low: 0.0, high: 100.0 },
-  memory: 10s,
+  averaging_time: 10s,
+  memory: 100s,
   tolerance: 1.0,
   minimum_stay: 3s,
 }
@@ -70,10 +71,20 @@ test "a reset only lasts once the candidate's score has recovered" {
   _ = bank.observe(upset)
   expect bank.ruled_out()[0]
 
-  for _ in 0..100 { _ = bank.observe(upset) }
+  for _ in 0..1000 { _ = bank.observe(upset) }
   expect bank.ruled_out()[0] and bank.scores()[0] < 0.1
   bank.reset(0)
   _ = bank.observe(upset)
+  expect not bank.ruled_out()[0]
+}
+
+test "a reset forgives a remembered score, but gives no head start" {
+  var bank = new_bank(Settings { ..usual, memory: 24h })
+  for _ in 0..200 { _ = bank.observe(upset) }
+  expect bank.scores()[0] > 2.0
+  bank.reset(0)
+  expect bank.scores()[0] == 2.0
+  expect bank.observe(upset) is none
   expect not bank.ruled_out()[0]
 }
 
@@ -102,6 +113,7 @@ test "a sample that only overflows the fallback's score changes nothing" {
 test "a bad setting is named" {
   bad = each(-1.0, F64.nan())
   expect new_bank(Settings { ..usual, period: 0s }) fails :bad_setting(:period)
+  expect new_bank(Settings { ..usual, averaging_time: 0s }) fails :bad_setting(:averaging_time)
   expect new_bank(Settings { ..usual, memory: 0s }) fails :bad_setting(:memory)
   expect new_bank(Settings { ..usual, minimum_stay: -1s }) fails :bad_setting(:minimum_stay)
   expect new_bank(Settings { ..usual, margin: bad }) fails :bad_setting(:margin)

@@ -2,14 +2,16 @@
 import ./scoring { Limits }
 
 pub data Settings {
-  // The time between samples. It's more than zero.
+  // The time between samples.
   period: Duration,
   // The actuator's range. Commands stay inside it, and scores allow for outputs that it cut short.
   output_limits: Limits,
-  // How long data takes to fade to 37% of its weight in a score. It's more than zero.
+  // The span that errors are averaged over. Start with the time that the process takes to settle.
+  averaging_time: Duration,
+  // How long a bad score takes to fade by about 60%. Start with ten times the averaging time.
   memory: Duration,
-  // The error that's acceptable while the target holds still, in the measurement's units. It's more
-  // than zero.
+  // The error that's acceptable while the target holds still, in the measurement's units. It has to
+  // cover noise and ordinary changes of load, or they'll rule out good candidates.
   tolerance: F64,
   // How long a controller keeps control, unless it's ruled out.
   minimum_stay: Duration,
@@ -22,6 +24,7 @@ pub data Settings {
 pub table Setting | requirement: Str {
   period          | "more than zero"
   output_limits   | "a range whose low end is below its high end"
+  averaging_time  | "more than zero"
   memory          | "more than zero"
   tolerance       | "more than zero, with a square that's finite and more than zero"
   minimum_stay    | "zero or more"
@@ -34,6 +37,7 @@ pub fn first_invalid(settings: Settings) -> Setting? {
   squared_tolerance = settings.tolerance * settings.tolerance
   if not (settings.period > 0s) { return :period }
   if not (settings.output_limits.low < settings.output_limits.high) { return :output_limits }
+  if not (settings.averaging_time > 0s) { return :averaging_time }
   if not (settings.memory > 0s) { return :memory }
   if not (settings.tolerance > 0.0 and 0.0 < squared_tolerance < F64.infinity()) {
     return :tolerance

@@ -9,6 +9,7 @@ const usual = Settings {
   memory: 100s,
   tolerance: 1.0,
   minimum_stay: 3s,
+  score_limit: 2.0,
 }
 
 // To the gentle controller this is an error of 8 from a target that didn't move.

@@ -18,7 +18,7 @@ pub data Settings {
   // How much lower a rival's score has to be for a voluntary switch.
   margin: F64 = 0.1,
   // A candidate that scores more than this is ruled out. With infinity, none ever is.
-  score_limit: F64 = 2.0,
+  score_limit: F64 = 1.5,
 }
 
 pub table Setting | requirement: Str {

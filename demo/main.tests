@@ -1,0 +1,16 @@
+import system { FakeLog, FakeStdout }
+
+test "the supervisor beats each of its candidates" {
+  var stdout = FakeStdout.new()
+  code = with Console = edit stdout, Log = FakeLog.new() { main() }
+  expect code == 0
+  expect stdout.out.utf8_lossy().trim() == """
+    29 s: candidate 2 replaces candidate 0 (outperformed)
+    1789 s: candidate 0 replaces candidate 2 (outperformed)
+    3600 s: candidate 2 replaces candidate 0 (outperformed)
+    Mean error with the supervisor: 0.63 degrees
+    With candidate 0 alone: 1.36
+    With candidate 1 alone: 0.73
+    With candidate 2 alone: 2.24
+    """
+}

@@ -103,13 +103,29 @@ fn Rules.allow_switch(self, stay: Duration, held_score: F64, rival_score: F64) -
 // The earliest candidate wins a tie.
 fn best_remaining(scores: [F64], is_out: [Bool]) -> Size? {
   require scores.size == is_out.size
+  proved require scores.all(score => score.is_finite())
+
+  claim is_best(result, scores, is_out, scores.size)
 
   var best: Size? = none
   for index, score in scores {
+    invariant is_best(best, scores, is_out, index)
+
     if is_out[index] { continue }
     if best is some(leader) and scores[leader] <= score { continue }
     best = index
   }
 
   best
+}
+
+// Whether this is the best of the first `count` candidates that remain, or none if none do.
+spec fn is_best(best: Size?, scores: [F64], is_out: [Bool], count: Int) -> Bool {
+  if best is some(leader) {
+    leader < count
+      and not is_out[leader]
+      and every i in 0..count { is_out[i] or scores[leader] <= scores[i] }
+  } else {
+    every i in 0..count { is_out[i] }
+  }
 }

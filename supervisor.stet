@@ -68,7 +68,21 @@ pub type Supervisor {
   driver: Driver,
 }
   claim @cards.size == @candidates.size and @cards.size == @selector.is_out.size
-  claim @selector.rules.score_limit >= 0.0
+  claim @selector.rules.score_limit >= 0.0 and @yardstick.limits.low < @yardstick.limits.high
+  claim if @driver.held_output is some(output) { output.is_finite() }
+
+  // Only a reset brings a candidate back.
+  claim every pub method except [reset] {
+    every index, was_out in (old self).ruled_out() {
+      if was_out { @ruled_out()[index] }
+    }
+  }
+
+  claim every pub method {
+    identical(@selector.rules, old @selector.rules)
+      and @period == old @period
+      and identical(@yardstick, old @yardstick)
+  }
 
 // The first candidate begins in charge. `start` is the latest sample, which is best taken at rest.
 pub fn Supervisor.new(
@@ -77,6 +91,15 @@ pub fn Supervisor.new(
   settings: Settings,
   start: Sample,
 ) -> Supervisor fails SetupError {
+  claim if succeeds {
+    result.selector.rules.minimum_stay == settings.minimum_stay
+      and result.selector.rules.margin == settings.margin
+      and result.selector.rules.score_limit == settings.score_limit
+      and result.yardstick.limits == settings.output_limits
+      and result.period == settings.period
+      and result.stay() == 0s
+  }
+
   if tuning.first_invalid(settings) is some(setting) { fail :bad_setting(setting) }
   period = settings.period
   check_bank(candidates, fallback, period)
@@ -109,6 +132,13 @@ pub fn Supervisor.new(
 // handover, or a period with no command, it asks for the output that was last applied, and carries
 // on from there.
 pub fn Supervisor.command(edit self, target: F64, measurement: F64) -> F64 fails ReadingError {
+  claim if fails { identical(self, old self) }
+  claim if succeeds {
+    result.is_finite() and @output_limits().low <= result <= @output_limits().high
+  }
+
+  claim identical(@selector, old @selector)
+
   if not (target.is_finite() and measurement.is_finite()) { fail :not_finite }
   output = @driver.command(target - measurement) else fail :too_large
   @yardstick.limits.nearest(output)
@@ -117,6 +147,50 @@ pub fn Supervisor.command(edit self, target: F64, measurement: F64) -> F64 fails
 // Scores every controller on one period's sample, rules out the candidates that are over the limit,
 // and returns the handover if there was one. A sample that's refused changes nothing.
 pub fn Supervisor.observe(edit self, sample: Sample) -> Handover? fails ReadingError {
+  spec rules = (old @selector).rules
+  spec before = (old self).in_charge()
+  spec stayed = (old self).stay() + old @period
+
+  claim if fails { identical(self, old self) }
+
+  // A candidate is ruled out for a score over the limit, and for nothing else.
+  claim if succeeds {
+    every index, was_out in (old self).ruled_out() {
+      @ruled_out()[index] == (was_out or @score_of(:candidate(index)) > rules.score_limit)
+    }
+  }
+
+  // Every change of control is reported, with its true reason, and starts a new stay.
+  claim if succeeds {
+    if result is some(handover) {
+      handover.from == before
+        and handover.to == @in_charge()
+        and handover.to != before
+        and (handover.reason == :ruled_out) == @is_out(before)
+        and @stay() == 0s
+    } else {
+      @in_charge() == before and @stay() == stayed
+    }
+  }
+
+  // A voluntary switch needs both the stay and the margin.
+  claim if succeeds and @in_charge() != before and not @is_out(before) {
+    stayed >= rules.minimum_stay and @clearly_beats(@in_charge(), before)
+  }
+
+  // A switch that's due isn't put off.
+  claim if succeeds and @in_charge() == before and stayed >= rules.minimum_stay {
+    every index, is_out in @ruled_out() { is_out or not @clearly_beats(:candidate(index), before) }
+  }
+
+  // Control goes to the best remaining candidate, and to the fallback only if there's none.
+  claim if succeeds and @in_charge() != before {
+    every index, is_out in @ruled_out() {
+      is_out
+        or (@in_charge() != :fallback and @score_of(@in_charge()) <= @score_of(:candidate(index)))
+    }
+  }
+
   if not is_finite(sample) { fail :not_finite }
   cards = @cards.map(card => card.after(sample, @yardstick) else fail ReadingError.too_large)
   @fallback_card = @fallback_card.after(sample, @yardstick) else fail :too_large
@@ -135,6 +209,13 @@ pub fn Supervisor.observe(edit self, sample: Sample) -> Handover? fails ReadingE
 // Lets a ruled-out candidate compete again. It keeps its score, up to the limit, so it still has
 // to earn control. The next sample rules it out again if it's still tracking too badly.
 pub fn Supervisor.reset(edit self, index: Int) fails NoSuchCandidate {
+  claim succeeds == (0 <= index < @ruled_out().size)
+  claim if fails { identical(self, old self) }
+  claim @in_charge() == (old self).in_charge() and @stay() == (old self).stay()
+  claim every other, was_out in (old self).ruled_out() {
+    @ruled_out()[other] == (was_out and other != index)
+  }
+
   if not (0 <= index < @cards.size) { fail NoSuchCandidate { index } }
   @selector.reset(index)
   @cards[index].forgive(@selector.rules.score_limit)
@@ -184,4 +265,24 @@ fn share_left(period: Duration, time_constant: Duration) -> scoring.Share {
 
 fn is_finite(sample: Sample) -> Bool {
   sample.applied.is_finite() and sample.measurement.is_finite()
+}
+
+// The claims above use these terms.
+
+pub spec fn Supervisor.output_limits(self) -> Limits { @yardstick.limits }
+
+spec fn Supervisor.score_of(self, controller: Controller) -> F64 {
+  match controller {
+    :candidate(index) => @cards[index].score
+    :fallback => @fallback_card.score
+  }
+}
+
+spec fn Supervisor.is_out(self, controller: Controller) -> Bool {
+  controller is :candidate(index) and @ruled_out()[index]
+}
+
+spec fn Supervisor.clearly_beats(self, rival: Controller, holder: Controller) -> Bool {
+  @score_of(rival) < @score_of(holder)
+    and @score_of(rival) <= @score_of(holder) - @selector.rules.margin
 }

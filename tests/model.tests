@@ -1,0 +1,101 @@
+// Compares the scores with a plain version, which works from the whole history each time.
+import supervisor { Gains, Limits, Sample, Settings, Supervisor }
+
+const settings = Settings {
+  period: 500ms,
+  output_limits: Limits { low: 0.0, high: 8.0 },
+  averaging_time: 2s,
+  memory: 4500ms,
+  tolerance: 3.0,
+  minimum_stay: 1s,
+}
+
+// What's left of a mean, and of a score, after one of those periods.
+const mean_fade = 0.8
+const score_fade = 0.9
+
+const start = Sample { applied: 4.0, measurement: 20.0 }
+
+const candidates = [
+  Gains { proportional: 0.0, integral: 0.3 },
+  Gains { proportional: 2.0, integral: 0.1 },
+]
+
+const fallback = Gains { proportional: 0.5, integral: 0.2 }
+
+// The targets that explain the history, from the incremental form of the PI law. It's for positive
+// gains, where any higher target also gives the top output, and any lower one the bottom.
+fn targets_for(gains: Gains, history: [Sample]) -> List<F64> {
+  var targets = List<F64>(), error = 0.0, applied = start.applied, target = start.measurement
+  for sample in history {
+    error = (sample.applied - applied + gains.proportional * error)
+      / (gains.proportional + gains.integral * 0.5)
+    applied = sample.applied
+    exact = sample.measurement + error
+    target = if applied >= 8.0 {
+      max(target, exact)
+    } else if applied <= 0.0 {
+      min(target, exact)
+    } else {
+      exact
+    }
+
+    targets.push(target)
+  }
+
+  targets
+}
+
+fn fading_mean(values: [F64], initial: F64 = 0.0) -> F64 {
+  var total = initial * mean_fade.powi(values.size)
+  for index, value in values {
+    total += value * (1.0 - mean_fade) * mean_fade.powi(values.size - 1 - index)
+  }
+
+  total
+}
+
+fn plain_score(gains: Gains, history: [Sample]) -> F64 {
+  targets = targets_for(gains, history)
+  var errors = List<F64>(), moves = List<F64>(), worst = 0.0
+  for index, target in targets {
+    errors.push((target - history[index].measurement).powi(2))
+    moves.push((target - fading_mean(targets[..index], start.measurement)).powi(2))
+    ratio = (fading_mean(errors) / (fading_mean(moves) + 9.0)).sqrt()
+    worst = max(worst, ratio * score_fade.powi(targets.size - 1 - index))
+  }
+
+  worst
+}
+
+// This reaches both limits, and a little past them.
+type Output = Int where -1 <= it <= 9
+
+test "every controller is scored alike, whether in charge, waiting or out" (
+  readings: List<(Output, i8)>,
+) {
+  history = readings.map(((applied, reading)) => Sample {
+    applied: F64(applied),
+    measurement: F64(reading),
+  })
+
+  var bank = Supervisor(candidates, fallback, settings, start)
+  for sample in history { _ = bank.observe(sample) }
+
+  for index, score in bank.scores() {
+    expect (score - plain_score(candidates[index], history)).abs() < 1e-9
+  }
+
+  expect (bank.fallback_score() - plain_score(fallback, history)).abs() < 1e-9
+}
+
+test "no wild reading stops it from accepting ordinary ones afterward" (target: F64, wild: Sample) {
+  var bank = Supervisor(candidates, fallback, settings, start)
+  _ = bank.command(target, wild.measurement) catch _ { 0.0 }
+  _ = bank.observe(wild) catch _ { none }
+
+  for _ in 0..5 {
+    expect 0.0 <= bank.command(20.0, 20.0) <= 8.0
+    _ = bank.observe(start)
+  }
+}

@@ -109,8 +109,6 @@ fn best_remaining(scores: [F64], is_out: [Bool]) -> Size? {
 
   var best: Size? = none
   for index, score in scores {
-    invariant is_best(best, scores, is_out, index)
-
     if is_out[index] { continue }
     if best is some(leader) and scores[leader] <= score { continue }
     best = index

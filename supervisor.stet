@@ -221,7 +221,11 @@ pub fn Supervisor.reset(edit self, index: Int) fails NoSuchCandidate {
   @cards[index].forgive(@selector.rules.score_limit)
 }
 
-pub fn Supervisor.in_charge(self) -> Controller { @selector.in_charge }
+pub fn Supervisor.in_charge(self) -> Controller {
+  claim not @is_out(result)
+
+  @selector.in_charge
+}
 
 // The gains of the controller in charge.
 pub fn Supervisor.gains(self) -> Gains {
@@ -236,7 +240,12 @@ pub fn Supervisor.stay(self) -> Duration { @selector.stay }
 
 // Each candidate's score, in order. Zero is perfect, and 1 means an error about as large as the
 // target's movement and the tolerance together.
-pub fn Supervisor.scores(self) -> List<F64> { @cards.map(card => card.score) }
+pub fn Supervisor.scores(self) -> List<F64> {
+  claim result.size == @ruled_out().size
+  claim every index, score in result { score.is_finite() and score == @score_of(:candidate(index)) }
+
+  @cards.map(card => card.score)
+}
 
 pub fn Supervisor.fallback_score(self) -> F64 { @fallback_card.score }
 
@@ -249,7 +258,7 @@ fn check_bank(candidates: [Gains], fallback: Gains, period: Duration) fails Setu
     if not Pi(gains, period, 0.0).is_reversible() { fail :bad_gains(:candidate(index)) }
 
     // One that pushes the wrong way could pin the actuator at its limit, where the data stops
-    // moving and could never rule it out.
+    // moving and might never rule it out.
     if (gains.integral > 0.0) != (fallback.integral > 0.0) { fail :opposes_fallback(index) }
   }
 }

@@ -65,6 +65,18 @@ test "a refused command changes nothing" {
   expect bank == new_bank()
 }
 
+test "a load that overwhelms the actuator rules out every candidate" {
+  var bank = new_bank()
+  for measurement in reverse 0..50 {
+    _ = bank.observe(Sample {
+      applied: bank.command(50.0, F64(measurement)),
+      measurement: F64(measurement),
+    })
+  }
+
+  expect bank.in_charge() == :fallback and bank.command(50.0, 0.0) == 100.0
+}
+
 test "a reset only lasts once the candidate's score has recovered" {
   var bank = new_bank()
   _ = bank.observe(upset)

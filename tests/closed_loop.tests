@@ -74,6 +74,11 @@ test "the fallback rescues a process that no candidate can control" {
   expect outcome.mean_error < 1.0
 }
 
+test "raising the target beyond the actuator's reach rules nobody out" {
+  outcome = run([brisk], 32.0)  // Full power only reaches 46 degrees.
+  expect outcome.samples[200].applied == 100.0 and outcome.handovers == []
+}
+
 test "noise doesn't switch between similar candidates" {
   similar = Gains { proportional: 2.6, integral: 0.13 }
   expect run([brisk, similar], high_flow, Settings { ..usual, minimum_stay: 0s }).handovers == []

@@ -12,3 +12,10 @@
 4. The fallback takes over when no candidate remains, and at no other time.
 5. A handover doesn't bump the output.
 6. A call that's refused, such as one with a broken reading, changes nothing.
+
+## Other rules
+- Of candidates with equal scores, the earliest wins. A tie never unseats the one in charge, even with a margin of zero.
+- Exactly the minimum stay, and exactly the margin, are enough. A score exactly at the limit isn't ruled out.
+- The first controller has a minimum stay too. A refused sample doesn't count toward a stay.
+- A bank may be empty, and the fallback then runs alone.
+- A target that's raised beyond the actuator's reach is only scored as far as the applied output reveals it.

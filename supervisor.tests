@@ -19,6 +19,17 @@ fn new_bank(settings: Settings = usual) -> Supervisor {
   Supervisor([gentle, brisk], gentle, settings, rest)
 }
 
+// Runs one period with a target of 50, and returns the output that was applied.
+fn control(edit bank: Supervisor, measurement: F64) -> F64 {
+  applied = bank.command(50.0, measurement)
+  _ = bank.observe(Sample { applied, measurement })
+  applied
+}
+
+fn cooling(gains: Gains) -> Gains {
+  Gains { proportional: -gains.proportional, integral: -gains.integral }
+}
+
 test "the first candidate keeps a quiet process" {
   var bank = new_bank()
   for _ in 0..10 { expect bank.observe(rest) is none }
@@ -49,6 +60,22 @@ test "a handover keeps the applied output, and then uses the new gains" {
   expect bank.command(50.0, 42.0) == 20.0
   expect bank.observe(upset) is none
   expect bank.command(50.0, 42.0) == 28.0
+}
+
+test "the integral gain is per second, from the start and after a handover" {
+  (period, seconds) = each((250ms, 0.25), (2s, 2.0))
+  var bank = Supervisor([gentle], brisk, Settings { ..usual, period, score_limit: 0.5 }, rest)
+  first = control(edit bank, 42.0)
+  expect first == 18.0 + 2.0 * seconds and bank.in_charge() == :fallback
+  expect control(edit bank, 42.0) == first
+  expect control(edit bank, 42.0) == first + 8.0 * seconds
+}
+
+test "a cooler's handover has no bump, at the first command or the second" {
+  var bank = Supervisor([cooling(gentle)], cooling(brisk), usual, rest)
+  expect control(edit bank, 58.0) == 20.0 and bank.in_charge() == :fallback
+  expect control(edit bank, 58.0) == 20.0
+  expect control(edit bank, 58.0) == 28.0
 }
 
 test "a command stays within the output limits" {
@@ -99,6 +126,26 @@ test "a reset forgives a remembered score, but gives no head start" {
   expect bank.scores()[0] == 2.0
   expect bank.observe(upset) is none
   expect not bank.ruled_out()[0]
+}
+
+test "a reset forgives only the candidate that it names" {
+  var bank = Supervisor([gentle, gentle], gentle, usual, rest)
+  _ = bank.observe(upset)
+  bad_score = bank.fallback_score()
+  expect bad_score > 2.0
+  bank.reset(1)
+  expect bank.scores() == [bad_score, 2.0] and bank.fallback_score() == bad_score
+  expect bank.ruled_out() == [true, false]
+}
+
+test "a reset leaves the fallback's output alone, during the handover and after it" {
+  reset_at = each(0..3)
+  var bank = Supervisor([gentle], brisk, usual, rest)
+  expect control(edit bank, 42.0) == 20.0 and bank.in_charge() == :fallback
+  for at, expected in [20.0, 28.0, 36.0] {
+    if at == reset_at { bank.reset(0) }
+    expect control(edit bank, 42.0) == expected
+  }
 }
 
 test "only a candidate that exists can be reset" {

@@ -49,7 +49,7 @@ fn main() {
 
 The first command after a handover repeats the last applied output, and the new controller carries on from there. To control by hand, or only to watch, call `observe` without `command`. A later `command` takes over in the same way.
 
-A controller's output is `proportional × error + integral × ∫ error dt`, with the error as target minus measurement, and time in seconds. All the gains in a bank need the same sign, which is negative if more output lowers the measurement. A proportional gain may be zero, but an integral gain may not. Bad gains, bad settings, and readings that aren't finite or would overflow make the call fail.
+A controller's output is `proportional × error + integral × ∫ error dt`, with the error as target minus measurement, and time in seconds. All the gains in a bank need the same sign, which is negative if more output lowers the measurement. A proportional gain may be zero, but an integral gain may not. Bad gains, bad settings, and readings that aren't finite or would overflow make the call fail. So does a sample or a start with a number beyond ±1e100.
 
 ## Scores
 For each controller, the supervisor works backward from the applied output to the target that would have produced it. At an output limit, where many targets would, it takes the one that moved least. It then works out, with fading means,

@@ -39,7 +39,7 @@ SetupError is Shown {
       :bad_setting(setting) => "{setting.name} has to be {setting.requirement}"
       :bad_gains(controller) => "{controller} needs finite gains of one sign, with integral action"
       :opposes_fallback(index) => "candidate {index} acts in the opposite direction to the fallback"
-      :bad_start => "the starting sample isn't finite"
+      :bad_start => "the starting sample isn't finite, or is too large"
     }
   }
 }
@@ -103,7 +103,7 @@ pub fn Supervisor.new(
   if tuning.first_invalid(settings) is some(setting) { fail :bad_setting(setting) }
   period = settings.period
   check_bank(candidates, fallback, period)
-  if not is_finite(start) { fail :bad_start }
+  if not is_in_range(start) { fail :bad_start }
 
   rules = Rules {
     minimum_stay: settings.minimum_stay,
@@ -192,6 +192,7 @@ pub fn Supervisor.observe(edit self, sample: Sample) -> Handover? fails ReadingE
   }
 
   if not is_finite(sample) { fail :not_finite }
+  if not is_in_range(sample) { fail :too_large }
   cards = @cards.map(card => card.after(sample, @yardstick) else fail ReadingError.too_large)
   @fallback_card = @fallback_card.after(sample, @yardstick) else fail :too_large
   @cards = cards
@@ -274,6 +275,16 @@ fn share_left(period: Duration, time_constant: Duration) -> scoring.Share {
 
 fn is_finite(sample: Sample) -> Bool {
   sample.applied.is_finite() and sample.measurement.is_finite()
+}
+
+// Scores square the distances between readings, which overflows from about 1e154. If a sample that
+// only just fit were accepted, the way back from it could overflow. Every ordinary sample would
+// then be refused for good, since a refusal changes nothing. The gap leaves room to divide by a
+// gain and the tolerance.
+const largest_reading = 1e100
+
+fn is_in_range(sample: Sample) -> Bool {
+  sample.applied.abs() <= largest_reading and sample.measurement.abs() <= largest_reading
 }
 
 // The claims above use these terms.

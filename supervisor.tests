@@ -170,6 +170,25 @@ test "a sample that only overflows the fallback's score changes nothing" {
   expect bank == before
 }
 
+test "a sample that only overflows a later candidate's score changes nothing" {
+  before = Supervisor([brisk, Gains { proportional: 0.0, integral: 1e-200 }], brisk, usual, rest)
+  var bank = copy before
+  expect bank.observe(upset) fails :too_large
+  expect bank == before
+}
+
+test "a sample or a start may be as large as 1e100, and no larger" {
+  sign = each(1.0, -1.0)
+  largest = Sample { applied: sign * 1e100, measurement: sign * 1e100 }
+  beyond =
+    each(Sample { ..rest, applied: sign * 1.1e100 }, Sample { ..rest, measurement: sign * 1.1e100 })
+  var bank = Supervisor([gentle], brisk, usual, largest)
+  expect bank.observe(rest) succeeds
+  expect bank.observe(largest) succeeds
+  expect bank.observe(beyond) fails :too_large
+  expect Supervisor([gentle], brisk, usual, beyond) fails :bad_start
+}
+
 test "a bad setting is named" {
   bad = each(-1.0, F64.nan())
   expect new_bank(Settings { ..usual, period: 0s }) fails :bad_setting(:period)

@@ -99,3 +99,23 @@ test "no wild reading stops it from accepting ordinary ones afterward" (target: 
     _ = bank.observe(start)
   }
 }
+
+test "an output that only just fits the arithmetic doesn't lock ordinary samples out" {
+  var bank = Supervisor(candidates, fallback, settings, start)
+  expect bank.observe(Sample { ..start, applied: 1.8e153 }) fails :too_large
+  expect bank.observe(start) is none
+}
+
+// Generated floats seldom land in the narrow band just short of an overflow, so this walks there.
+test "there's a way back from every point of a runaway" {
+  (output_scale, reading_scale) = each((1.0, 0.0), (0.0, 1.0), (1.0, -1.0))
+  growth = each(1.1, -1.1)
+  var bank = Supervisor(candidates, fallback, settings, start), size = 1.0
+  while size.is_finite() {
+    wild = Sample { applied: output_scale * size, measurement: reading_scale * size }
+    _ = bank.observe(wild) catch :too_large { none }
+    var recovering = copy bank
+    expect recovering.observe(start) succeeds
+    size *= growth
+  }
+}

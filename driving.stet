@@ -1,5 +1,6 @@
 // Runs the controller that's in charge, and starts it from the output that it inherits.
 import ./pi { Gains, Pi }
+import ./scoring { Limits }
 
 // A driver that has just taken over repeats the last applied output for one sample. It then sets
 // its integral term to whatever explains that output, and carries on from there.
@@ -29,7 +30,7 @@ pub fn Driver.command(edit self, error: F64) -> F64? {
 
 // Ends a sample. If no command was asked for, someone else chose the output, so the next command
 // has to take over from them.
-pub fn Driver.follow(edit self, applied: F64) {
+pub fn Driver.follow(edit self, applied: F64, limits: Limits) {
   error = @commanded_error.take() else {
     @controller.align(applied, 0.0)
     @held_output = applied
@@ -38,6 +39,7 @@ pub fn Driver.follow(edit self, applied: F64) {
 
   if @held_output.take() is none {
     _ = @controller.follow(applied)
+    @controller.unwind(error, limits.low, limits.high)
   } else {
     @controller.align(applied, error)
   }

@@ -41,4 +41,15 @@ pub fn Pi.follow(edit self, applied: F64) -> F64 {
 // Advances by one sample as if it had answered this error with the applied output.
 pub fn Pi.align(edit self, applied: F64, error: F64) { @baseline = applied - @proportional * error }
 
+// Drops any part of the baseline that's beyond a limit, unless it's needed to offset this error.
+// Aligning to a wild error leaves such a part, which would hold the output at that limit.
+pub fn Pi.unwind(edit self, error: F64, low: F64, high: F64) {
+  push = @proportional * error
+  if @baseline > high and @baseline > high - push {
+    @baseline = max(high, high - push)
+  } else if @baseline < low and @baseline < low - push {
+    @baseline = min(low, low - push)
+  }
+}
+
 fn Pi.total_gain(self) -> F64 { @proportional + @integral_per_sample }

@@ -199,7 +199,7 @@ pub fn Supervisor.observe(edit self, sample: Sample) -> Handover? fails ReadingE
 
   handover = @selector.review(@period, @scores(), @fallback_card.score)
   if handover is none {
-    @driver.follow(sample.applied)
+    @driver.follow(sample.applied, @yardstick.limits)
   } else {
     @driver = Driver.taking_over(@gains(), @period, sample.applied)
   }

@@ -84,6 +84,24 @@ test "a command stays within the output limits" {
   expect bank.command(-500.0, 50.0) == 0.0
 }
 
+test "a sensor fault that lasts through a handover doesn't wind the new controller up" {
+  // Once the fault clears, the measurement asks the output to leave the limit that it swung to.
+  (fault, measurement, limit, next) = each((65535.0, 54.0, 100.0, 99.0), (-65535.0, 46.0, 0.0, 1.0))
+  var bank = new_bank()
+  for _ in 0..2 { _ = control(edit bank, fault) }
+  expect bank.in_charge() == :fallback
+  expect control(edit bank, measurement) == limit
+  expect control(edit bank, measurement) == next
+}
+
+test "a wild report of the applied output doesn't wind the controller up" {
+  var bank = Supervisor([], gentle, usual, rest)
+  _ = bank.command(50.0, 54.0)
+  _ = bank.observe(Sample { applied: 65535.0, measurement: 54.0 })
+  expect control(edit bank, 54.0) == 99.0
+  expect control(edit bank, 54.0) == 98.0
+}
+
 test "a refused command changes nothing" {
   var bank = new_bank()
   expect bank.command(F64.nan(), 0.0) fails :not_finite

@@ -1,0 +1,205 @@
+// Makes calls in any order, at several periods and in both directions, and checks the commands.
+import random
+import supervisor { Controller, Gains, Limits, Sample, Settings, Supervisor }
+
+table Pace | period: Duration | seconds: F64 {
+  fast     | 250us            | 0.00025
+  usual    | 1s               | 1.0
+  slow     | 2500ms           | 2.5
+}
+
+table Process | direction: F64 {
+  heater      | 1.0
+  cooler      | -1.0
+}
+
+// Neither limit is zero, and outputs reach a little past both.
+const limits = Limits { low: -4.0, high: 12.0 }
+type Output = Int where -6 <= it <= 14
+type Reading = Int where -6 <= it <= 6
+type Position = Int where -1 <= it <= 3
+
+data Setup { pace: Pace, process: Process, first_output: Output }
+
+type Step =
+  | control(Reading, Reading)  // A whole period, which applies the command that it asked for.
+  | command(Reading, Reading)
+  | observe(Output, Reading)
+  | reset(Position)
+  | broken_reading
+
+fn Setup.gains_of(self, controller: Controller) -> Gains {
+  (proportional, integral) = match controller {
+    :candidate(index) => [(0.5, 0.1), (0.0, 0.3), (2.0, 0.4)][index]
+    :fallback => (0.25, 0.2)
+  }
+
+  Gains { proportional: @process.direction * proportional, integral: @process.direction * integral }
+}
+
+fn Setup.new_bank(self) -> Supervisor {
+  period = @pace.period
+  settings = Settings {
+    period,
+    output_limits: limits,
+    averaging_time: period * 4,
+    memory: period * 6,
+    tolerance: 2.0,
+    minimum_stay: period * 3,
+    score_limit: 1.0,
+  }
+
+  candidates = List.filled_by(3, index => @gains_of(:candidate(index)))
+  start = Sample { applied: F64(@first_output), measurement: 0.0 }
+  Supervisor(candidates, @gains_of(:fallback), settings, start)
+}
+
+// A textbook PI controller, with anti-windup by back-calculation. It's told of each handover.
+data Textbook {
+  gains: Gains,
+  seconds: F64,
+  integral_term: F64,
+  inherited: F64? = none,
+  error: F64? = none,
+}
+
+fn Textbook.wanted(self, error: F64) -> F64 {
+  @gains.proportional * error + @integral_term + @gains.integral * @seconds * error
+}
+
+fn Textbook.command(edit self, error: F64) -> F64 {
+  @error = error
+  (@inherited else @wanted(error)).clamp(limits.low, limits.high)
+}
+
+fn Textbook.observe(edit self, applied: F64, new_gains: Gains?) {
+  if @error is some(error) and new_gains is none {
+    proportional_term = @gains.proportional * error
+    if @inherited is none {
+      step = @gains.integral * @seconds
+      @integral_term += step * (error + (applied - @wanted(error)) / (@gains.proportional + step))
+      @integral_term = @integral_term.clamp(
+        limits.low - max(proportional_term, 0.0),
+        limits.high - min(proportional_term, 0.0),
+      )
+    } else {
+      @integral_term = applied - proportional_term
+    }
+
+    @inherited = none
+  } else {
+    @gains = new_gains else @gains
+    @inherited = applied
+  }
+
+  @error = none
+}
+
+// A supervisor and a textbook controller that are given the same calls.
+data Trial {
+  setup: Setup,
+  bank: Supervisor,
+  textbook: Textbook,
+  commands: List<F64> = [],
+  leaders: List<Controller> = [],
+}
+
+fn Trial.command(edit self, target: F64, measurement: F64) -> F64 {
+  output = @bank.command(target, measurement)
+  expect (output - @textbook.command(target - measurement)).abs() < 1e-9
+  @commands.push(output)
+  output
+}
+
+fn Trial.observe(edit self, applied: F64, measurement: F64) {
+  leader = @bank.observe(Sample { applied, measurement })?.to
+  if leader is some(controller) { @leaders.push(controller) }
+  @textbook.observe(applied, leader.map(controller => @setup.gains_of(controller)))
+  expect @bank.gains() == @textbook.gains
+}
+
+// A cooler's readings are mirrored, so the same steps ask the same of both processes.
+fn run(setup: Setup, steps: [Step]) -> Trial {
+  textbook = Textbook {
+    gains: setup.gains_of(:candidate(0)),
+    seconds: setup.pace.seconds,
+    integral_term: F64(setup.first_output),
+  }
+
+  sign = setup.process.direction
+  var trial = Trial { setup, bank: setup.new_bank(), textbook }
+  for step in steps {
+    match step {
+      :control(target, reading) => {
+        applied = trial.command(sign * F64(target), sign * F64(reading))
+        trial.observe(applied, sign * F64(reading))
+      }
+      :command(target, reading) => _ = trial.command(sign * F64(target), sign * F64(reading))
+      :observe(applied, reading) => trial.observe(F64(applied), sign * F64(reading))
+      :reset(index) => trial.bank.reset(index) catch _ { expect index < 0 or index > 2 }
+      :broken_reading => {
+        expect trial.bank.command(0.0, F64.nan()) fails :not_finite
+        expect trial.bank.observe(Sample { applied: 0.0, measurement: 1e200 }) fails :too_large
+      }
+    }
+  }
+
+  trial
+}
+
+test "commands match a textbook controller's, for calls in any order" (
+  setup: Setup,
+  steps: List<Step>,
+) {
+  // The last periods bring out any harm that the steps left behind.
+  _ = run(setup, steps + List.filled(3, Step.control(1, 0)))
+}
+
+// Generated lists are short, and seldom get to the fallback and back.
+test "they match over a long run, in which every controller takes over many times" {
+  var rng = random.new(1), steps = List<Step>()
+  for _ in 0..5000 {
+    reading = rng.below(13) - 6
+    steps.push(match rng.below(8) {
+      0 => Step.reset(rng.below(3))
+      1 => :observe(rng.below(21) - 6, reading)
+      2 => :command(0, reading)
+      else => :control(rng.below(13) - 6, reading)
+    })
+  }
+
+  trial = run(Setup { pace: each(Pace.all), process: each(Process.all), first_output: 3 }, steps)
+  for controller in [Controller.fallback, :candidate(0), :candidate(1), :candidate(2)] {
+    expect trial.leaders.count(leader => leader == controller) >= 3
+  }
+}
+
+test "a cooler is scored and driven exactly as its mirror image is" (
+  setup: Setup,
+  steps: List<Step>,
+) {
+  heater = run(Setup { ..setup, process: :heater }, steps)
+  cooler = run(Setup { ..setup, process: :cooler }, steps)
+  expect cooler.commands == heater.commands and cooler.leaders == heater.leaders
+  expect cooler.bank.scores() == heater.bank.scores()
+  expect cooler.bank.fallback_score() == heater.bank.fallback_score()
+}
+
+fn control(edit bank: Supervisor, measurement: F64) {
+  _ = bank.observe(Sample { applied: bank.command(0.0, measurement), measurement })
+}
+
+test "after any fault, a steady error takes the output off a limit within a sample" (
+  setup: Setup,
+  steps: List<Step>,
+  faults: List<i32>,
+) {
+  var bank = run(setup, steps).bank
+  for fault in faults { control(edit bank, F64(fault)) }
+
+  // The first command may be a held one, and a handover would start the count again.
+  (limit, reading) = each((limits.high, 1.0), (limits.low, -1.0))
+  measurement = setup.process.direction * reading
+  for _ in 0..2 { control(edit bank, measurement) }
+  if bank.stay() >= setup.pace.period * 2 { expect bank.command(0.0, measurement) != limit }
+}

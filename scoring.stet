@@ -77,6 +77,11 @@ pub fn Scorecard.forgive(edit self, limit: F64) {
   if @score > limit { @score = limit }
 }
 
+// Whether two cards are the same in everything but their scores.
+pub spec fn Scorecard.has_history_of(self, other: Scorecard) -> Bool {
+  identical(self, Scorecard { ..other, score: @score })
+}
+
 pub fn Limits.nearest(self, output: F64) -> F64 {
   if output < @low { @low } else if output > @high { @high } else { output }
 }

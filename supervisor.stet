@@ -71,11 +71,27 @@ pub type Supervisor {
   claim @selector.rules.score_limit >= 0.0 and @yardstick.limits.low < @yardstick.limits.high
   claim if @driver.held_output is some(output) { output.is_finite() }
 
+  // No candidate that's still competing has a score over the limit.
+  claim every index, card in @cards {
+    @selector.is_out[index] or card.score <= @selector.rules.score_limit
+  }
+
   // Only a reset brings a candidate back.
   claim every pub method except [reset] {
     every index, was_out in (old self).ruled_out() {
       if was_out { @ruled_out()[index] }
     }
+  }
+
+  // Only a sample moves control, or changes anything about a candidate that wasn't reset.
+  claim every pub method except [observe] {
+    @in_charge() == (old self).in_charge()
+      and @stay() == (old self).stay()
+      and identical(@fallback_card, old @fallback_card)
+  }
+
+  claim every pub method except [observe, reset] {
+    identical(@cards, old @cards) and identical(@selector, old @selector)
   }
 
   claim every pub method {
@@ -197,7 +213,7 @@ pub fn Supervisor.observe(edit self, sample: Sample) -> Handover? fails ReadingE
   @fallback_card = @fallback_card.after(sample, @yardstick) else fail :too_large
   @cards = cards
 
-  handover = @selector.review(@period, @scores(), @fallback_card.score)
+  handover = @selector.review(@period, @cards.map(card => card.score), @fallback_card.score)
   if handover is none {
     @driver.follow(sample.applied, @yardstick.limits)
   } else {
@@ -216,6 +232,16 @@ pub fn Supervisor.reset(edit self, index: Int) fails NoSuchCandidate {
   claim every other, was_out in (old self).ruled_out() {
     @ruled_out()[other] == (was_out and other != index)
   }
+
+  // It cuts that candidate's score to the limit, and touches no other score and no history.
+  claim every other, card in old @cards {
+    limit = @selector.rules.score_limit
+    @cards[other].has_history_of(card)
+      and @cards[other].score == if other == index { min(card.score, limit) } else { card.score }
+  }
+
+  // Resetting a candidate that isn't ruled out is harmless.
+  claim if succeeds and not (old self).ruled_out()[index] { identical(self, old self) }
 
   if not (0 <= index < @cards.size) { fail NoSuchCandidate { index } }
   @selector.reset(index)

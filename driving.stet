@@ -8,7 +8,7 @@ pub type Driver {
   controller: Pi,
   pub readonly held_output: F64?,
   // The error that the latest command was for, if there has been one since the last sample.
-  commanded_error: F64? = none,
+  pub readonly commanded_error: F64? = none,
 }
 
 // Begins as if the controller had been holding the process on target with this output.

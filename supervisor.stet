@@ -94,6 +94,10 @@ pub type Supervisor {
     identical(@cards, old @cards) and identical(@selector, old @selector)
   }
 
+  // A held output lasts until the next sample, and a reset has no effect on commands.
+  claim every pub method except [observe] { identical(@held_output(), (old self).held_output()) }
+  claim every pub method except [observe, command] { identical(@driver, old @driver) }
+
   claim every pub method {
     identical(@selector.rules, old @selector.rules)
       and @period == old @period
@@ -153,6 +157,12 @@ pub fn Supervisor.command(edit self, target: F64, measurement: F64) -> F64 fails
     result.is_finite() and @output_limits().low <= result <= @output_limits().high
   }
 
+  // A held output is repeated, whatever the target and the measurement are.
+  claim if succeeds and @held_output() is some(held) { result == @within_limits(held) }
+  claim if succeeds {
+    identical(@driver.commanded_error, some(target - measurement))
+  }
+
   claim identical(@selector, old @selector)
 
   if not (target.is_finite() and measurement.is_finite()) { fail :not_finite }
@@ -205,6 +215,13 @@ pub fn Supervisor.observe(edit self, sample: Sample) -> Handover? fails ReadingE
       is_out
         or (@in_charge() != :fallback and @score_of(@in_charge()) <= @score_of(:candidate(index)))
     }
+  }
+
+  // The applied output is held after a handover or a period with no command, and at no other time.
+  claim if succeeds {
+    is_taking_over = result is not none or (old @driver).commanded_error is none
+    @driver.commanded_error is none
+      and if is_taking_over { @held_output() == sample.applied } else { @held_output() is none }
   }
 
   if not is_finite(sample) { fail :not_finite }
@@ -316,6 +333,13 @@ fn is_in_range(sample: Sample) -> Bool {
 // The claims above use these terms.
 
 pub spec fn Supervisor.output_limits(self) -> Limits { @yardstick.limits }
+
+pub spec fn Supervisor.within_limits(self, output: F64) -> F64 {
+  min(max(output, @output_limits().low), @output_limits().high)
+}
+
+// The output that commands repeat while a controller is taking over.
+pub spec fn Supervisor.held_output(self) -> F64? { @driver.held_output }
 
 spec fn Supervisor.score_of(self, controller: Controller) -> F64 {
   match controller {

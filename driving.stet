@@ -5,7 +5,7 @@ import ./scoring { Limits }
 // A driver that has just taken over repeats the last applied output for one sample. It then sets
 // its integral term to whatever explains that output, and carries on from there.
 pub type Driver {
-  controller: Pi,
+  pub readonly controller: Pi,
   pub readonly held_output: F64?,
   // The error that the latest command was for, if there has been one since the last sample.
   pub readonly commanded_error: F64? = none,

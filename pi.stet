@@ -9,7 +9,7 @@ pub data Gains {
 }
 
 // The baseline is the integral term: what the controller would put out if the error were zero.
-pub type Pi { proportional: F64, integral_per_sample: F64, baseline: F64 }
+pub type Pi { proportional: F64, integral_per_sample: F64, pub readonly baseline: F64 }
 
 pub fn Pi.new(gains: Gains, period: Duration, baseline: F64) -> Pi {
   Pi {
@@ -53,3 +53,9 @@ pub fn Pi.unwind(edit self, error: F64, low: F64, high: F64) {
 }
 
 fn Pi.total_gain(self) -> F64 { @proportional + @integral_per_sample }
+
+// Whether it has these gains, for samples that are this far apart.
+pub spec fn Pi.runs(self, gains: Gains, period: Duration) -> Bool {
+  identical(@proportional, gains.proportional)
+    and identical(@integral_per_sample, gains.integral * period.float_seconds())
+}

@@ -71,6 +71,12 @@ pub type Supervisor {
   claim @selector.rules.score_limit >= 0.0 and @yardstick.limits.low < @yardstick.limits.high
   claim if @driver.held_output is some(output) { output.is_finite() }
 
+  // Commands come from the gains of whoever is in charge, at the bank's period.
+  claim match @selector.in_charge {
+    :candidate(index) => @driver.controller.runs(@candidates[index], @period)
+    :fallback => @driver.controller.runs(@fallback, @period)
+  }
+
   // No candidate that's still competing has a score over the limit.
   claim every index, card in @cards {
     @selector.is_out[index] or card.score <= @selector.rules.score_limit
@@ -102,6 +108,8 @@ pub type Supervisor {
     identical(@selector.rules, old @selector.rules)
       and @period == old @period
       and identical(@yardstick, old @yardstick)
+      and identical(@candidates, old @candidates)
+      and identical(@fallback, old @fallback)
   }
 
 // The first candidate begins in charge. `start` is the latest sample, which is best taken at rest.
@@ -118,6 +126,15 @@ pub fn Supervisor.new(
       and result.yardstick.limits == settings.output_limits
       and result.period == settings.period
       and result.stay() == 0s
+  }
+
+  // It keeps the gains that it was given, and its first command carries on from the start's output.
+  claim if succeeds {
+    identical(result.candidates, candidates)
+      and identical(result.fallback, fallback)
+      and result.integral_term() == start.applied
+      and result.held_output() is none
+      and result.driver.commanded_error is none
   }
 
   if tuning.first_invalid(settings) is some(setting) { fail :bad_setting(setting) }
@@ -164,6 +181,12 @@ pub fn Supervisor.command(edit self, target: F64, measurement: F64) -> F64 fails
   }
 
   claim identical(@selector, old @selector)
+
+  // Any other command follows the PI law, with the gains in charge.
+  claim if succeeds and @held_output() is none {
+    gain = @gains().proportional + @integral_gain_per_sample()
+    result == @within_limits(@integral_term() + gain * (target - measurement))
+  }
 
   if not (target.is_finite() and measurement.is_finite()) { fail :not_finite }
   output = @driver.command(target - measurement) else fail :too_large
@@ -224,6 +247,14 @@ pub fn Supervisor.observe(edit self, sample: Sample) -> Handover? fails ReadingE
       and if is_taking_over { @held_output() == sample.applied } else { @held_output() is none }
   }
 
+  // When the hold ends, the integral term is the part of the output that the error doesn't explain.
+  claim if succeeds
+      and result is none
+      and (old self).held_output() is not none
+      and (old @driver).commanded_error is some(error) {
+    identical(@integral_term(), sample.applied - @gains().proportional * error)
+  }
+
   if not is_finite(sample) { fail :not_finite }
   if not is_in_range(sample) { fail :too_large }
   cards = @cards.map(card => card.after(sample, @yardstick) else fail ReadingError.too_large)
@@ -234,7 +265,8 @@ pub fn Supervisor.observe(edit self, sample: Sample) -> Handover? fails ReadingE
   if handover is none {
     @driver.follow(sample.applied, @yardstick.limits)
   } else {
-    @driver = Driver.taking_over(@gains(), @period, sample.applied)
+    gains = gains_of(@selector.in_charge, @candidates, @fallback)
+    @driver = Driver.taking_over(gains, @period, sample.applied)
   }
 
   handover
@@ -273,10 +305,9 @@ pub fn Supervisor.in_charge(self) -> Controller {
 
 // The gains of the controller in charge.
 pub fn Supervisor.gains(self) -> Gains {
-  match @in_charge() {
-    :candidate(index) => @candidates[index]
-    :fallback => @fallback
-  }
+  claim @driver.controller.runs(result, @period)
+
+  gains_of(@in_charge(), @candidates, @fallback)
 }
 
 // How long the present controller has been in charge: one period for each sample.
@@ -295,6 +326,15 @@ pub fn Supervisor.fallback_score(self) -> F64 { @fallback_card.score }
 
 // Whether each candidate is ruled out, in order.
 pub fn Supervisor.ruled_out(self) -> [Bool] { @selector.is_out }
+
+fn gains_of(controller: Controller, candidates: [Gains], fallback: Gains) -> Gains {
+  require if controller is :candidate(index) { index < candidates.size }
+
+  match controller {
+    :candidate(index) => candidates[index]
+    :fallback => fallback
+  }
+}
 
 fn check_bank(candidates: [Gains], fallback: Gains, period: Duration) fails SetupError {
   if not Pi(fallback, period, 0.0).is_reversible() { fail :bad_gains(:fallback) }
@@ -340,6 +380,12 @@ pub spec fn Supervisor.within_limits(self, output: F64) -> F64 {
 
 // The output that commands repeat while a controller is taking over.
 pub spec fn Supervisor.held_output(self) -> F64? { @driver.held_output }
+
+spec fn Supervisor.integral_term(self) -> F64 { @driver.controller.baseline }
+
+pub spec fn Supervisor.integral_gain_per_sample(self) -> F64 {
+  @gains().integral * @period.float_seconds()
+}
 
 spec fn Supervisor.score_of(self, controller: Controller) -> F64 {
   match controller {

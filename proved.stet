@@ -1,5 +1,5 @@
 // Laws that span several calls. This file is only here for its proofs, and users can't import it.
-import ./supervisor { Sample, Supervisor }
+import ./supervisor { Limits, Sample, Supervisor }
 
 pub type Call = command(F64, F64) | observe(Sample) | reset(Int)
 
@@ -36,4 +36,62 @@ fn make_call(edit bank: Supervisor, call: Call) {
     :observe(sample) => _ = bank.observe(sample)
     :reset(index) => bank.reset(index)
   }
+}
+
+// Nor is the bump just put off. With a steady error, the command that follows a held one moves by
+// no more than a period of integral action. This returns that move, or none if control changed
+// again.
+pub fn move_after_hold(edit bank: Supervisor, target: F64, measurement: F64) -> F64? {
+  proved require bank.held_output() is some(held) and bank.within_limits(held).abs() <= 1e6
+
+  // These ranges keep rounding under the allowance in the claim.
+  proved require bank.gains().proportional.abs() <= 1e3,
+    bank.integral_gain_per_sample().abs() <= 1e3
+  proved require (target - measurement).abs() <= 1e4
+
+  spec proportional = (old bank).gains().proportional
+  spec per_sample = (old bank).integral_gain_per_sample()
+  spec limits = (old bank).output_limits()
+  spec error = target - measurement
+
+  claim if succeeds and result is some(move) { move.abs() <= (per_sample * error).abs() + 1e-6 }
+
+  applied = bank.command(target, measurement)
+  if bank.observe(Sample { applied, measurement }) is not none { return none }
+  next = bank.command(target, measurement)
+  prove identical(bank.gains().proportional, proportional)
+  prove identical(bank.integral_gain_per_sample(), per_sample)
+  prove identical(bank.output_limits(), limits)
+  spec wanted = (applied - proportional * error) + (proportional + per_sample) * error
+  prove next == min(max(wanted, limits.low), limits.high)
+  proof alignment_cancels(applied, next, proportional, per_sample, error, limits)
+  next - applied
+}
+
+// Aligning takes the proportional term off, and the next command puts it back, give or take
+// rounding.
+proof fn alignment_cancels(
+  applied: F64,
+  next: F64,
+  proportional: F64,
+  per_sample: F64,
+  error: F64,
+  limits: Limits,
+) {
+  require applied.abs() <= 1e6,
+    proportional.abs() <= 1e3,
+    per_sample.abs() <= 1e3,
+    error.abs() <= 1e4
+  require limits.low <= applied <= limits.high
+
+  spec wanted = (applied - proportional * error) + (proportional + per_sample) * error
+
+  require next == min(max(wanted, limits.low), limits.high)
+
+  claim (next - applied).abs() <= (per_sample * error).abs() + 1e-6
+
+  prove (wanted - applied - per_sample * error).abs() <= 1e-7
+  prove (wanted - applied).abs() <= (per_sample * error).abs() + 5e-7
+  prove wanted.abs() <= 1e8
+  prove applied <= next <= wanted or wanted <= next <= applied
 }

@@ -119,6 +119,21 @@ pub fn Supervisor.new(
   settings: Settings,
   start: Sample,
 ) -> Supervisor fails SetupError {
+  // Every valid setup is accepted, and no other.
+  claim succeeds
+    == (tuning.are_valid(settings)
+      and start.applied.abs() <= 1e100
+      and start.measurement.abs() <= 1e100
+      and are_usable(fallback, settings.period)
+      and every gains in candidates {
+        are_usable(gains, settings.period) and (gains.integral > 0.0) == (fallback.integral > 0.0)
+      })
+
+  claim if succeeds {
+    result.in_charge() == if candidates.is_empty() { Controller.fallback } else { :candidate(0) }
+      and not result.ruled_out().has(true)
+  }
+
   claim if succeeds {
     result.selector.rules.minimum_stay == settings.minimum_stay
       and result.selector.rules.margin == settings.margin
@@ -169,10 +184,16 @@ pub fn Supervisor.new(
 // handover, or a period with no command, it asks for the output that was last applied, and carries
 // on from there.
 pub fn Supervisor.command(edit self, target: F64, measurement: F64) -> F64 fails ReadingError {
+  spec gain = (old self).gains().proportional + (old self).integral_gain_per_sample()
+  spec wanted = (old self).integral_term() + gain * (target - measurement)
+
   claim if fails { identical(self, old self) }
   claim if succeeds {
     result.is_finite() and @output_limits().low <= result <= @output_limits().high
   }
+
+  // It's refused only for a number that isn't finite.
+  claim succeeds == (target.is_finite() and measurement.is_finite() and wanted.is_finite())
 
   // A held output is repeated, whatever the target and the measurement are.
   claim if succeeds and @held_output() is some(held) { result == @within_limits(held) }
@@ -183,10 +204,7 @@ pub fn Supervisor.command(edit self, target: F64, measurement: F64) -> F64 fails
   claim identical(@selector, old @selector)
 
   // Any other command follows the PI law, with the gains in charge.
-  claim if succeeds and @held_output() is none {
-    gain = @gains().proportional + @integral_gain_per_sample()
-    result == @within_limits(@integral_term() + gain * (target - measurement))
-  }
+  claim if succeeds and @held_output() is none { result == @within_limits(wanted) }
 
   if not (target.is_finite() and measurement.is_finite()) { fail :not_finite }
   output = @driver.command(target - measurement) else fail :too_large
@@ -371,6 +389,17 @@ fn is_in_range(sample: Sample) -> Bool {
 }
 
 // The claims above use these terms.
+
+// Whether they're finite and of one sign, with integral action at this period.
+spec fn are_usable(gains: Gains, period: Duration) -> Bool {
+  per_sample = gains.integral * period.float_seconds()
+  (gains.proportional + per_sample).is_finite()
+    and if per_sample > 0.0 {
+      gains.proportional >= 0.0
+    } else {
+      per_sample < 0.0 and gains.proportional <= 0.0
+    }
+}
 
 pub spec fn Supervisor.output_limits(self) -> Limits { @yardstick.limits }
 

@@ -232,4 +232,24 @@ test "a bad bank or start is refused" {
   expect Supervisor([cooler], cooler, usual, rest).in_charge() == :candidate(0)
 }
 
+test "a bank's direction is judged both ways, and without a proportional gain" {
+  warming = Gains { proportional: 0.0, integral: 1.0 }
+  expect Supervisor([gentle], cooling(gentle), usual, rest) fails :opposes_fallback(0)
+  expect Supervisor([cooling(warming)], warming, usual, rest) fails :opposes_fallback(0)
+  expect Supervisor([cooling(warming)], cooling(gentle), usual, rest) succeeds
+}
+
+test "the default margin and score limit are the documented ones" {
+  settings = Settings {
+    period: 1s,
+    output_limits: usual.output_limits,
+    averaging_time: 10s,
+    memory: 100s,
+    tolerance: 1.0,
+    minimum_stay: 3s,
+  }
+
+  expect settings.margin == 0.1 and settings.score_limit == 1.5
+}
+
 expect "{SetupError.bad_setting(:margin)}" == "margin has to be zero or more"

@@ -48,3 +48,15 @@ pub fn first_invalid(settings: Settings) -> Setting? {
   if not (settings.score_limit >= 0.0) { return :score_limit }
   none
 }
+
+pub spec fn are_valid(settings: Settings) -> Bool {
+  settings.period > 0s
+    and settings.output_limits.low < settings.output_limits.high
+    and settings.averaging_time > 0s
+    and settings.memory > 0s
+    and settings.tolerance > 0.0
+    and 0.0 < settings.tolerance * settings.tolerance < F64.infinity()
+    and settings.minimum_stay >= 0s
+    and settings.margin >= 0.0
+    and settings.score_limit >= 0.0
+}

@@ -25,7 +25,7 @@ pub data Yardstick {
 
 // The means are fading ones, so that a score follows a process that changes.
 pub type Scorecard {
-  controller: Pi,
+  pub readonly controller: Pi,
   last_target: F64,
   mean_target: F64,
   mean_cost: F64 = 0.0,

@@ -123,6 +123,7 @@ spec fn is_best(best: Size?, scores: [F64], is_out: [Bool], count: Int) -> Bool 
     leader < count
       and not is_out[leader]
       and every i in 0..count { is_out[i] or scores[leader] <= scores[i] }
+      and every i in 0..leader { is_out[i] or scores[leader] < scores[i] }
   } else {
     every i in 0..count { is_out[i] }
   }

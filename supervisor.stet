@@ -77,6 +77,10 @@ pub type Supervisor {
     :fallback => @driver.controller.runs(@fallback, @period)
   }
 
+  // Each controller is scored with its own gains.
+  claim every index, card in @cards { card.controller.runs(@candidates[index], @period) }
+  claim @fallback_card.controller.runs(@fallback, @period)
+
   // No candidate that's still competing has a score over the limit.
   claim every index, card in @cards {
     @selector.is_out[index] or card.score <= @selector.rules.score_limit
@@ -255,6 +259,13 @@ pub fn Supervisor.observe(edit self, sample: Sample) -> Handover? fails ReadingE
     every index, is_out in @ruled_out() {
       is_out
         or (@in_charge() != :fallback and @score_of(@in_charge()) <= @score_of(:candidate(index)))
+    }
+  }
+
+  // Of candidates with equal scores, the earliest wins.
+  claim if succeeds and @in_charge() != before and @in_charge() is :candidate(winner) {
+    every index in 0..winner {
+      @ruled_out()[index] or @score_of(@in_charge()) < @score_of(:candidate(index))
     }
   }
 

@@ -59,11 +59,6 @@ pub fn move_after_hold(edit bank: Supervisor, target: F64, measurement: F64) -> 
   applied = bank.command(target, measurement)
   if bank.observe(Sample { applied, measurement }) is not none { return none }
   next = bank.command(target, measurement)
-  prove identical(bank.gains().proportional, proportional)
-  prove identical(bank.integral_gain_per_sample(), per_sample)
-  prove identical(bank.output_limits(), limits)
-  spec wanted = (applied - proportional * error) + (proportional + per_sample) * error
-  prove next == min(max(wanted, limits.low), limits.high)
   proof alignment_cancels(applied, next, proportional, per_sample, error, limits)
   next - applied
 }

@@ -25,8 +25,8 @@ const fallback = Gains { proportional: 0.5, integral: 0.2 }
 
 // The targets that explain the history, from the incremental form of the PI law. It's for positive
 // gains, where any higher target also gives the top output, and any lower one the bottom.
-fn targets_for(gains: Gains, history: [Sample]) -> List<F64> {
-  var targets = List<F64>(), error = 0.0, applied = start.applied, target = start.measurement
+fn targets_for(gains: Gains, first: Sample, history: [Sample]) -> List<F64> {
+  var targets = List<F64>(), error = 0.0, applied = first.applied, target = first.measurement
   for sample in history {
     error = (sample.applied - applied + gains.proportional * error)
       / (gains.proportional + gains.integral * 0.5)
@@ -55,12 +55,12 @@ fn fading_mean(values: [F64], initial: F64 = 0.0) -> F64 {
   total
 }
 
-fn plain_score(gains: Gains, history: [Sample]) -> F64 {
-  targets = targets_for(gains, history)
+fn plain_score(gains: Gains, first: Sample, history: [Sample]) -> F64 {
+  targets = targets_for(gains, first, history)
   var errors = List<F64>(), moves = List<F64>(), worst = 0.0
   for index, target in targets {
     errors.push((target - history[index].measurement).powi(2))
-    moves.push((target - fading_mean(targets[..index], start.measurement)).powi(2))
+    moves.push((target - fading_mean(targets[..index], first.measurement)).powi(2))
     ratio = (fading_mean(errors) / (fading_mean(moves) + 9.0)).sqrt()
     worst = max(worst, ratio * score_fade.powi(targets.size - 1 - index))
   }
@@ -72,6 +72,8 @@ fn plain_score(gains: Gains, history: [Sample]) -> F64 {
 type Output = Int where -1 <= it <= 9
 
 test "every controller is scored alike, whether in charge, waiting or out" (
+  first_output: Output,
+  first_reading: i8,
   readings: List<(Output, i8)>,
 ) {
   history = readings.map(((applied, reading)) => Sample {
@@ -79,14 +81,15 @@ test "every controller is scored alike, whether in charge, waiting or out" (
     measurement: F64(reading),
   })
 
-  var bank = Supervisor(candidates, fallback, settings, start)
+  first = Sample { applied: F64(first_output), measurement: F64(first_reading) }
+  var bank = Supervisor(candidates, fallback, settings, first)
   for sample in history { _ = bank.observe(sample) }
 
   for index, score in bank.scores() {
-    expect (score - plain_score(candidates[index], history)).abs() < 1e-9
+    expect (score - plain_score(candidates[index], first, history)).abs() < 1e-9
   }
 
-  expect (bank.fallback_score() - plain_score(fallback, history)).abs() < 1e-9
+  expect (bank.fallback_score() - plain_score(fallback, first, history)).abs() < 1e-9
 }
 
 test "no wild reading stops it from accepting ordinary ones afterward" (target: F64, wild: Sample) {

@@ -74,16 +74,23 @@ Having no model has two costs:
 - **A disturbance counts as bad tracking.** A change of load or a sensor spike far beyond the tolerance can rule out every candidate, and the fallback then runs until you reset them.
 
 ## What's proved
-For any calls in any order:
-- Exactly one controller is in charge, and it's never a ruled-out candidate.
+For any calls in any order, at any period, and with gains of either sign:
+- Exactly one controller is in charge, and it's never a ruled-out candidate. Candidate 0 begins, or the fallback if there are no candidates.
 - A controller that isn't ruled out loses control only with both the minimum stay and the margin met, and does so at the first accepted sample that meets them. Every change is reported.
 - A candidate is ruled out when an accepted sample leaves its score over the limit, and for nothing else. It stays out until it's reset.
-- Control goes to the remaining candidate with the best score, and to the fallback only if none remain.
-- If the first command after a handover is accepted, it equals the last applied output, provided that was within the limits. Every command is finite and within the limits.
+- Control goes to the remaining candidate with the best score, the earliest if they tie, and to the fallback only if none remain.
+- A reset lets one candidate back in and cuts its score to the limit. It changes no other score, nor who is in charge, nor the output.
+- After a handover, or a period with no command, every accepted command until the next accepted sample equals the last applied output, or the nearest limit if that was beyond one.
+- Any other command is the integral term plus `(proportional + integral × period) × error`, with the gains in charge, cut to the limits. Every command is finite and within the limits.
+- Every valid setup is accepted, and no other. A command is refused only if a reading, or that sum, isn't finite.
 - A refused call changes nothing, and no call panics.
 
+The second command after a handover has no bump either: it moves by at most one period of integral action, plus 1e-6 for rounding. That's proved for a command, its sample and another command, with the same error and no further handover. It assumes an output within ±1e6, an error within ±1e4, and `proportional` and `integral × period` within ±1,000. The laws that span several calls are in [proved.stet](proved.stet).
+
 ## What's only tested
-- That the scores follow the formula above, by comparison with a plain version.
-- That commands follow the PI law with the gains in charge, don't wind up, and resume smoothly after manual control.
-- Which settings and readings are accepted.
+- That the scores follow the formula above, by comparison with a plain version, and that a cooler scores as its mirror image does. The proofs only show that each score is finite and is kept with its own controller's gains.
+- How the integral term moves from one sample to the next, by comparison with a textbook controller over generated calls. The proofs only cover its value at the start and when a controller takes over.
+- That it doesn't wind up, at a limit or after a sensor fault.
+- That ordinary samples are accepted, even after wild ones. No proof says that `observe` has to accept a sample, and a gain or a tolerance as small as 1e-100 can still make it refuse ordinary ones.
+- Which error a refused call gives.
 - That the choices give good control, on a simulated heater. Nothing here proves that a process is stable.

@@ -1,0 +1,61 @@
+// Gives the supervisor wild readings, and checks what's left of them once the sensor has recovered.
+import supervisor { Gains, Limits, Sample, Settings, Supervisor }
+import ../demo/heater { Heater, steady_power }
+
+const candidates = [
+  Gains { proportional: 1.0, integral: 0.05 },
+  Gains { proportional: 2.5, integral: 0.125 },
+]
+
+const cautious = Gains { proportional: 0.2, integral: 0.01 }
+const target = 45.0
+const rest = Sample { applied: 36.0, measurement: target }
+const no_limits = Limits { low: -F64.infinity(), high: F64.infinity() }
+
+const usual = Settings {
+  period: 1s,
+  output_limits: Limits { low: 0.0, high: 100.0 },
+  averaging_time: 2m,
+  memory: 20m,
+  tolerance: 2.0,
+  minimum_stay: 30s,
+}
+
+// Runs one period, and returns the output that was applied.
+fn control(edit bank: Supervisor, measurement: F64) -> F64 {
+  applied = bank.command(target, measurement)
+  _ = bank.observe(Sample { applied, measurement })
+  applied
+}
+
+// Two seconds at full power warm this water by 13 degrees. That's the fault itself, or the fault
+// and the command that repeats its output.
+test "a sensor fault that causes a handover doesn't boil the water, or leave it cold" {
+  flow = 6.0
+  (reading, seconds) = (each(-127.0, 0.0, 85.0, 65535.0), each(1, 2))
+  start = Sample { applied: steady_power(target, flow), measurement: target }
+  var bank = Supervisor(candidates, cautious, usual, start), water = Heater(target, flow)
+  for second in 0..600 {
+    power = control(edit bank, if second < seconds { reading } else { water.temperature })
+    water.run_for_a_second(power, flow)
+    expect 40.0 < water.temperature < 60.0
+    if second == 0 { expect bank.in_charge() != :candidate(0) }
+  }
+}
+
+test "a wild reading on taking over doesn't lock out a bank that has no limits" {
+  var bank = Supervisor([], candidates[1], Settings { ..usual, output_limits: no_limits }, rest)
+  _ = bank.observe(rest)
+  expect control(edit bank, 1e100) == rest.applied
+  expect control(edit bank, target) == rest.applied
+}
+
+test "a wild report of the applied output counts for no more than the limit" {
+  (report, limit) = each((65535.0, 100.0), (-65535.0, 0.0))
+  var wild = Supervisor([], cautious, usual, rest), tame = copy wild
+  _ = wild.command(target, target)
+  _ = wild.observe(Sample { ..rest, applied: report })
+  _ = tame.command(target, target)
+  _ = tame.observe(Sample { ..rest, applied: limit })
+  expect control(edit wild, target) == control(edit tame, target)
+}

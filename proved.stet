@@ -90,3 +90,14 @@ proof fn alignment_cancels(
   prove wanted.abs() <= 1e8
   prove applied <= next <= wanted or wanted <= next <= applied
 }
+
+// A reading, however wild, can't get into the integral term by causing a handover or by following
+// one. This runs a period in which the command is applied, and returns whether control changed.
+pub fn run_period(edit bank: Supervisor, target: F64, measurement: F64) -> Bool {
+  spec was_held = (old bank).held_output() is not none
+
+  claim if succeeds and (result or was_held) { bank.integral_term() == (old bank).integral_term() }
+
+  applied = bank.command(target, measurement)
+  bank.observe(Sample { applied, measurement }) is not none
+}

@@ -210,6 +210,11 @@ pub fn Supervisor.command(edit self, target: F64, measurement: F64) -> F64 fails
   // Any other command follows the PI law, with the gains in charge.
   claim if succeeds and @held_output() is none { result == @within_limits(wanted) }
 
+  // Once the process is on target, nothing is left of earlier errors but the integral term.
+  claim if succeeds and @held_output() is none and target == measurement {
+    result == @within_limits(@integral_term())
+  }
+
   if not (target.is_finite() and measurement.is_finite()) { fail :not_finite }
   output = @driver.command(target - measurement) else fail :too_large
   @yardstick.limits.nearest(output)
@@ -421,7 +426,7 @@ pub spec fn Supervisor.within_limits(self, output: F64) -> F64 {
 // The output that commands repeat while a controller is taking over.
 pub spec fn Supervisor.held_output(self) -> F64? { @driver.held_output }
 
-spec fn Supervisor.integral_term(self) -> F64 { @driver.controller.baseline }
+pub spec fn Supervisor.integral_term(self) -> F64 { @driver.controller.baseline }
 
 pub spec fn Supervisor.integral_gain_per_sample(self) -> F64 {
   @gains().integral * @period.float_seconds()

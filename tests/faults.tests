@@ -59,3 +59,42 @@ test "a wild report of the applied output counts for no more than the limit" {
   _ = tame.observe(Sample { ..rest, applied: limit })
   expect control(edit wild, target) == control(edit tame, target)
 }
+
+table Actuator | limits: Limits {
+  bounded      | usual.output_limits
+  open_above   | Limits { ..no_limits, low: 0.0 }
+  unbounded    | no_limits
+}
+
+type Position = Int where 0 <= it < 2
+type Event = calm | fault(i16) | wild(F64) | reset(Position)
+
+// Every controller here integrates a twenty-first of the gap between its integral term and the
+// output, each period. So that's all that any of them alone would keep of a fault.
+test "handovers keep no more of any faults than integral action does" (
+  actuator: Actuator,
+  begins_by_hand: Bool,
+  events: List<Event>,
+) {
+  settings = Settings { ..usual, output_limits: actuator.limits, minimum_stay: each(0s, 30s) }
+  var bank = Supervisor(candidates, cautious, settings, rest), total_push = 0.0
+  if begins_by_hand { _ = bank.observe(rest) }
+  for event in events {
+    match event {
+      :calm => _ = control(edit bank, target)
+      :fault(reading) => total_push += push_from(edit bank, F64(reading))
+      :wild(reading) => total_push += push_from(edit bank, reading)
+      :reset(index) => bank.reset(index)
+    }
+  }
+
+  // This gets past any commands that repeat an output.
+  _ = control(edit bank, target)
+  while bank.stay() == 0s { _ = control(edit bank, target) }
+  expect (bank.command(target, target) - rest.applied).abs() <= total_push / 21.0 * 1.001 + 1e-9
+}
+
+// Returns how far a reading moved the output from rest, or zero if the period was refused.
+fn push_from(edit bank: Supervisor, reading: F64) -> F64 {
+  (control(edit bank, reading) - rest.applied).abs() catch _ { 0.0 }
+}

@@ -49,6 +49,8 @@ fn main() {
 
 The first command after a handover repeats the last applied output, and the new controller carries on from there. To control by hand, or only to watch, call `observe` without `command`. A later `command` takes over in the same way.
 
+To carry on without a bump, the new controller inherits the integral term, and a *carryover* makes up the rest of the output. The carryover shrinks in step with the error, so the output that a bad reading caused goes when the reading does. While the error lasts, it passes gradually into the integral term.
+
 A controller's output is `proportional × error + integral × ∫ error dt`, with the error as target minus measurement, and time in seconds. All the gains in a bank need the same sign, which is negative if more output lowers the measurement. A proportional gain may be zero, but an integral gain may not. Bad gains, bad settings, and readings that aren't finite or would overflow make the call fail. So does a sample or a start with a number beyond ±1e100.
 
 ## Scores
@@ -81,16 +83,17 @@ For any calls in any order, at any period, and with gains of either sign:
 - Control goes to the remaining candidate with the best score, the earliest if they tie, and to the fallback only if none remain.
 - A reset lets one candidate back in and cuts its score to the limit. It changes no other score, nor who is in charge, nor the output.
 - After a handover, or a period with no command, every accepted command until the next accepted sample equals the last applied output, or the nearest limit if that was beyond one.
-- Any other command is the integral term plus `(proportional + integral × period) × error`, with the gains in charge, cut to the limits. Every command is finite and within the limits.
+- Any other command is the integral term plus `(proportional + integral × period) × error` plus any carryover, with the gains in charge, cut to the limits. Every command is finite and within the limits.
+- A handover keeps nothing of a wild reading. If you apply the commands, the sample that causes it and the next one leave the integral term alone. On target, a command that isn't a repeat is that term, with no carryover.
 - Every valid setup is accepted, and no other. A command is refused only if a reading, or that sum, isn't finite.
 - A refused call changes nothing, and no call panics.
 
-The second command after a handover has no bump either: it moves by at most one period of integral action, plus 1e-6 for rounding. That's proved for a command, its sample and another command, with the same error and no further handover. It assumes an output within ±1e6, an error within ±1e4, and `proportional` and `integral × period` within ±1,000. The laws that span several calls are in [proved.stet](proved.stet).
+If the error holds steady through a handover, the second command has no bump either: it moves by at most one period of integral action, plus 1e-6 for rounding. That's proved for a command, its sample and another command, with no further handover, and with the same nonzero error as the command before the handover. After a period with no command, it's proved for any error. It assumes an output and an integral term within ±1e6, an error within ±1e4, and `proportional` and `integral × period` within ±1,000. The laws that span several calls are in [proved.stet](proved.stet).
 
 ## What's only tested
 - That the scores follow the formula above, by comparison with a plain version, and that a cooler scores as its mirror image does. The proofs only show that each score is finite and is kept with its own controller's gains.
-- How the integral term moves from one sample to the next, by comparison with a textbook controller over generated calls. The proofs only cover its value at the start and when a controller takes over.
-- That it doesn't wind up, at a limit or after a sensor fault.
+- How the integral term moves and the carryover shrinks from one sample to the next, by comparison with a plain controller over generated calls.
+- That it doesn't wind up at a limit, and that a longer sensor fault leaves no more behind than integral action does.
 - That ordinary samples are accepted, even after wild ones. No proof says that `observe` has to accept a sample, and a gain or a tolerance as small as 1e-100 can still make it refuse ordinary ones.
 - Which error a refused call gives.
 - That the choices give good control, on a simulated heater. Nothing here proves that a process is stable.

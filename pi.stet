@@ -38,19 +38,12 @@ pub fn Pi.follow(edit self, applied: F64) -> F64 {
   error
 }
 
-// Advances by one sample as if it had answered this error with the applied output.
-pub fn Pi.align(edit self, applied: F64, error: F64) { @baseline = applied - @proportional * error }
+pub fn Pi.restart(edit self, baseline: F64) { @baseline = baseline }
 
-// Drops any part of the baseline that's beyond a limit, unless it's needed to offset this error.
-// Aligning to a wild error leaves such a part, which would hold the output at that limit.
-pub fn Pi.unwind(edit self, error: F64, low: F64, high: F64) {
-  push = @proportional * error
-  if @baseline > high and @baseline > high - push {
-    @baseline = max(high, high - push)
-  } else if @baseline < low and @baseline < low - push {
-    @baseline = min(low, low - push)
-  }
-}
+pub fn Pi.proportional_term(self, error: F64) -> F64 { @proportional * error }
+
+// The share of an output's distance from the baseline that `follow` doesn't add to the baseline.
+pub fn Pi.proportional_share(self) -> F64 { @proportional / @total_gain() }
 
 fn Pi.total_gain(self) -> F64 { @proportional + @integral_per_sample }
 

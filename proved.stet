@@ -1,4 +1,5 @@
 // Laws that span several calls. This file is only here for its proofs, and users can't import it.
+import ./driving { Carryover }
 import ./supervisor { Limits, Sample, Supervisor }
 
 pub type Call = command(F64, F64) | observe(Sample) | reset(Int)
@@ -21,7 +22,8 @@ pub fn command_after_handover(
 
   if bank.observe(sample) is none { return none }
   for call in calls {
-    invariant bank.held_output() == sample.applied and identical(bank.output_limits(), limits)
+    invariant bank.held_output() == bank.within_limits(sample.applied)
+    invariant identical(bank.output_limits(), limits)
 
     make_call(edit bank, call) catch _ { continue }
     if call is :observe(_) { return none }
@@ -44,13 +46,23 @@ fn make_call(edit bank: Supervisor, call: Call) {
 pub fn move_after_hold(edit bank: Supervisor, target: F64, measurement: F64) -> F64? {
   proved require bank.held_output() is some(held) and bank.within_limits(held).abs() <= 1e6
 
+  // The error is the one that it inherited, unless the integral term is the whole output, as it is
+  // after a period with no command.
+  proved require if bank.inherited_error() == 0.0 {
+    bank.held_output() is some(held) and bank.within_limits(held) == bank.integral_term()
+  } else {
+    bank.inherited_error() == target - measurement
+  }
+
   // These ranges keep rounding under the allowance in the claim.
   proved require bank.gains().proportional.abs() <= 1e3,
     bank.integral_gain_per_sample().abs() <= 1e3
-  proved require (target - measurement).abs() <= 1e4
+  proved require (target - measurement).abs() <= 1e4, bank.integral_term().abs() <= 1e6
 
   spec proportional = (old bank).gains().proportional
   spec per_sample = (old bank).integral_gain_per_sample()
+  spec integral_term = (old bank).integral_term()
+  spec inherited = (old bank).inherited_error()
   spec limits = (old bank).output_limits()
   spec error = target - measurement
 
@@ -58,28 +70,47 @@ pub fn move_after_hold(edit bank: Supervisor, target: F64, measurement: F64) -> 
 
   applied = bank.command(target, measurement)
   if bank.observe(Sample { applied, measurement }) is not none { return none }
+  spec kick = Carryover { output: applied - integral_term, error: inherited }.at(error).output
+  spec left = bank.carryover_for(error)
+  prove identical(bank.integral_term(), integral_term)
+  prove identical(limits.nearest(applied), applied)
+  prove kick == applied - integral_term by { cases inherited == 0.0 }
+  prove if error == 0.0 {
+    kick == 0.0 and left == 0.0
+  } else {
+    identical(left, kick - proportional * error)
+  }
+
+  prove (left - (kick - proportional * error)).abs() <= 1e-8 by { cases error == 0.0 }
   next = bank.command(target, measurement)
-  proof alignment_cancels(applied, next, proportional, per_sample, error, limits)
+  proof carryover_cancels(
+    applied, next, integral_term, kick, left, proportional, per_sample, error, limits,
+  )
   next - applied
 }
 
-// Aligning takes the proportional term off, and the next command puts it back, give or take
+// The carryover takes the proportional term off, and the next command puts it back, give or take
 // rounding.
-proof fn alignment_cancels(
+proof fn carryover_cancels(
   applied: F64,
   next: F64,
+  integral_term: F64,
+  kick: F64,
+  carryover: F64,
   proportional: F64,
   per_sample: F64,
   error: F64,
   limits: Limits,
 ) {
   require applied.abs() <= 1e6,
+    integral_term.abs() <= 1e6,
     proportional.abs() <= 1e3,
     per_sample.abs() <= 1e3,
     error.abs() <= 1e4
   require limits.low <= applied <= limits.high
+  require kick == applied - integral_term, (carryover - (kick - proportional * error)).abs() <= 1e-8
 
-  spec wanted = (applied - proportional * error) + (proportional + per_sample) * error
+  spec wanted = integral_term + (proportional + per_sample) * error + carryover
 
   require next == min(max(wanted, limits.low), limits.high)
 

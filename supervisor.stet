@@ -9,7 +9,7 @@ pub module
 // A panic would leave the caller's process with no controller.
 must not panic
 
-import ./driving { Driver }
+import ./driving { Carryover, Command, Driver }
 import ./pi { Pi }
 import ./scoring { Scorecard, Yardstick }
 import ./selection { Rules, Selector }
@@ -151,9 +151,10 @@ pub fn Supervisor.new(
   claim if succeeds {
     identical(result.candidates, candidates)
       and identical(result.fallback, fallback)
-      and result.integral_term() == start.applied
+      and result.integral_term() == result.within_limits(start.applied)
+      and result.inherited_error() == 0.0
       and result.held_output() is none
-      and result.driver.commanded_error is none
+      and result.driver.commanded is none
   }
 
   if tuning.first_invalid(settings) is some(setting) { fail :bad_setting(setting) }
@@ -167,6 +168,7 @@ pub fn Supervisor.new(
     score_limit: settings.score_limit,
   }
 
+  applied = settings.output_limits.nearest(start.applied)
   Supervisor {
     candidates,
     fallback,
@@ -180,7 +182,7 @@ pub fn Supervisor.new(
     cards: candidates.map(gains => Scorecard(gains, period, start)),
     fallback_card: Scorecard(fallback, period, start),
     selector: Selector(candidates.size, rules),
-    driver: Driver.at_rest(candidates.first() else fallback, period, start.applied),
+    driver: Driver.at_rest(candidates.first() else fallback, period, applied),
   }
 }
 
@@ -189,7 +191,8 @@ pub fn Supervisor.new(
 // on from there.
 pub fn Supervisor.command(edit self, target: F64, measurement: F64) -> F64 fails ReadingError {
   spec gain = (old self).gains().proportional + (old self).integral_gain_per_sample()
-  spec wanted = (old self).integral_term() + gain * (target - measurement)
+  spec error = target - measurement
+  spec wanted = (old self).integral_term() + gain * error + (old self).carryover_for(error)
 
   claim if fails { identical(self, old self) }
   claim if succeeds {
@@ -201,13 +204,17 @@ pub fn Supervisor.command(edit self, target: F64, measurement: F64) -> F64 fails
 
   // A held output is repeated, whatever the target and the measurement are.
   claim if succeeds and @held_output() is some(held) { result == @within_limits(held) }
+
+  // It's remembered for the next sample, and has no other effect.
   claim if succeeds {
-    identical(@driver.commanded_error, some(target - measurement))
+    identical(@driver.commanded, some(Command { error, output: result }))
   }
 
+  claim identical(@driver.controller, old @driver.controller)
+  claim identical(@driver.carryover, old @driver.carryover)
   claim identical(@selector, old @selector)
 
-  // Any other command follows the PI law, with the gains in charge.
+  // Any other command follows the PI law, with the gains in charge and any carryover.
   claim if succeeds and @held_output() is none { result == @within_limits(wanted) }
 
   // Once the process is on target, nothing is left of earlier errors but the integral term.
@@ -216,8 +223,7 @@ pub fn Supervisor.command(edit self, target: F64, measurement: F64) -> F64 fails
   }
 
   if not (target.is_finite() and measurement.is_finite()) { fail :not_finite }
-  output = @driver.command(target - measurement) else fail :too_large
-  @yardstick.limits.nearest(output)
+  @driver.command(target - measurement, @yardstick.limits) else fail :too_large
 }
 
 // Scores every controller on one period's sample, rules out the candidates that are over the limit,
@@ -226,6 +232,7 @@ pub fn Supervisor.observe(edit self, sample: Sample) -> Handover? fails ReadingE
   spec rules = (old @selector).rules
   spec before = (old self).in_charge()
   spec stayed = (old self).stay() + old @period
+  spec reached = (old self).output_limits().nearest(sample.applied)
 
   claim if fails { identical(self, old self) }
 
@@ -276,17 +283,49 @@ pub fn Supervisor.observe(edit self, sample: Sample) -> Handover? fails ReadingE
 
   // The applied output is held after a handover or a period with no command, and at no other time.
   claim if succeeds {
-    is_taking_over = result is not none or (old @driver).commanded_error is none
-    @driver.commanded_error is none
-      and if is_taking_over { @held_output() == sample.applied } else { @held_output() is none }
+    is_taking_over = result is not none or (old @driver).commanded is none
+    @driver.commanded is none
+      and if is_taking_over {
+        @held_output() == @within_limits(sample.applied)
+      } else {
+        @held_output() is none
+      }
   }
 
-  // When the hold ends, the integral term is the part of the output that the error doesn't explain.
+  // Taking over from a period with no command starts afresh from the applied output.
+  claim if succeeds and (old @driver).commanded is none {
+    @integral_term() == reached and @inherited_error() == 0.0
+  }
+
+  // Any other held output is put down to the error of the last command that wasn't a repeat.
+  claim if succeeds and result is not none and (old @driver).commanded is some(command) {
+    was_held = (old self).held_output() is not none
+    identical(
+      @inherited_error(),
+      if was_held { (old self).inherited_error() } else { command.error },
+    )
+  }
+
+  // If the command was applied, neither a handover nor a repeat moves the integral term.
+  claim if succeeds
+      and (result is not none or (old self).held_output() is not none)
+      and (old @driver).commanded is some(command)
+      and command.output == reached {
+    identical(@integral_term(), (old self).integral_term())
+  }
+
+  // When the hold ends, the carryover is what neither of the controller's terms explains.
   claim if succeeds
       and result is none
       and (old self).held_output() is not none
-      and (old @driver).commanded_error is some(error) {
-    identical(@integral_term(), sample.applied - @gains().proportional * error)
+      and (old @driver).commanded is some(command) {
+    inherited = Carryover {
+      output: reached - @integral_term(),
+      error: (old self).inherited_error(),
+    }
+
+    output = inherited.at(command.error).output - @gains().proportional * command.error
+    identical(@driver.carryover, Carryover { output, error: command.error })
   }
 
   if not is_finite(sample) { fail :not_finite }
@@ -296,11 +335,12 @@ pub fn Supervisor.observe(edit self, sample: Sample) -> Handover? fails ReadingE
   @cards = cards
 
   handover = @selector.review(@period, @cards.map(card => card.score), @fallback_card.score)
+  applied = @yardstick.limits.nearest(sample.applied)
   if handover is none {
-    @driver.follow(sample.applied, @yardstick.limits)
+    @driver.follow(applied)
   } else {
     gains = gains_of(@selector.in_charge, @candidates, @fallback)
-    @driver = Driver.taking_over(gains, @period, sample.applied)
+    @driver.hand_over(gains, @period, applied)
   }
 
   handover
@@ -427,6 +467,11 @@ pub spec fn Supervisor.within_limits(self, output: F64) -> F64 {
 pub spec fn Supervisor.held_output(self) -> F64? { @driver.held_output }
 
 pub spec fn Supervisor.integral_term(self) -> F64 { @driver.controller.baseline }
+
+// What a takeover still adds to a command for this error.
+pub spec fn Supervisor.carryover_for(self, error: F64) -> F64 { @driver.carryover.at(error).output }
+
+pub spec fn Supervisor.inherited_error(self) -> F64 { @driver.carryover.error }
 
 pub spec fn Supervisor.integral_gain_per_sample(self) -> F64 {
   @gains().integral * @period.float_seconds()

@@ -54,12 +54,15 @@ test "the first command is the first candidate's, or with none, the fallback's" 
 test "a handover keeps the applied output, and then uses the new gains" {
   rivals = each(1, 0)
   var bank = Supervisor([gentle, brisk][..1 + rivals], brisk, usual, rest)
-  _ = bank.command(90.0, 42.0)
+
+  // If the error then falls from 48 to 8, five sixths of the 10 that it caused go with it.
+  (first_target, next) = each((50.0, 28.0), (90.0, 28.0 - 10.0 * 5.0 / 6.0))
+  _ = bank.command(first_target, 42.0)
   expect bank.observe(upset) is not none
   expect bank.gains() == brisk
   expect bank.command(50.0, 42.0) == 20.0
   expect bank.observe(upset) is none
-  expect bank.command(50.0, 42.0) == 28.0
+  expect (bank.command(50.0, 42.0) - next).abs() < 1e-12
 }
 
 test "the integral gain is per second, from the start and after a handover" {
@@ -85,12 +88,11 @@ test "a command stays within the output limits" {
 }
 
 test "a sensor fault that lasts through a handover doesn't wind the new controller up" {
-  // Once the fault clears, the measurement asks the output to leave the limit that it swung to.
-  (fault, measurement, limit, next) = each((65535.0, 54.0, 100.0, 99.0), (-65535.0, 46.0, 0.0, 1.0))
+  (fault, measurement, next) = each((65535.0, 54.0, 5.0), (-65535.0, 46.0, 15.0))
   var bank = new_bank()
   for _ in 0..2 { _ = control(edit bank, fault) }
   expect bank.in_charge() == :fallback
-  expect control(edit bank, measurement) == limit
+  expect control(edit bank, 50.0) == rest.applied
   expect control(edit bank, measurement) == next
 }
 
@@ -98,8 +100,8 @@ test "a wild report of the applied output doesn't wind the controller up" {
   var bank = Supervisor([], gentle, usual, rest)
   _ = bank.command(50.0, 54.0)
   _ = bank.observe(Sample { applied: 65535.0, measurement: 54.0 })
-  expect control(edit bank, 54.0) == 99.0
-  expect control(edit bank, 54.0) == 98.0
+  expect control(edit bank, 54.0) == 23.0
+  expect control(edit bank, 54.0) == 22.0
 }
 
 test "a refused command changes nothing" {

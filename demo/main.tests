@@ -8,7 +8,7 @@ test "the supervisor beats each of its candidates" {
     29 s: candidate 2 replaces candidate 0 (outperformed)
     1789 s: candidate 0 replaces candidate 2 (outperformed)
     3600 s: candidate 2 replaces candidate 0 (outperformed)
-    Mean error with the supervisor: 0.63 degrees
+    Mean error with the supervisor: 0.60 degrees
     With candidate 0 alone: 1.36
     With candidate 1 alone: 0.73
     With candidate 2 alone: 2.24

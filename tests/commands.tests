@@ -54,44 +54,70 @@ fn Setup.new_bank(self) -> Supervisor {
   Supervisor(candidates, @gains_of(:fallback), settings, start)
 }
 
-// A textbook PI controller, with anti-windup by back-calculation. It's told of each handover.
+// A textbook PI controller, with anti-windup by back-calculation. It's told of each handover. For
+// what's left of the error that it inherited, its gain blends from the old one to its own.
 data Textbook {
   gains: Gains,
   seconds: F64,
   integral_term: F64,
+  old_error: F64 = 0.0,
+  old_gain: F64 = 0.0,
   inherited: F64? = none,
   error: F64? = none,
 }
 
+// The part of x that's between zero and the bound.
+fn part_within(x: F64, bound: F64) -> F64 { x.clamp(min(0.0, bound), max(0.0, bound)) }
+
 fn Textbook.wanted(self, error: F64) -> F64 {
-  @gains.proportional * error + @integral_term + @gains.integral * @seconds * error
+  old_part = part_within(error, @old_error)
+  proportional_term = @old_gain * old_part + @gains.proportional * (error - old_part)
+  proportional_term + @integral_term + @gains.integral * @seconds * error
+}
+
+fn Textbook.output(self, error: F64) -> F64 {
+  (@inherited else @wanted(error)).clamp(limits.low, limits.high)
 }
 
 fn Textbook.command(edit self, error: F64) -> F64 {
   @error = error
-  (@inherited else @wanted(error)).clamp(limits.low, limits.high)
+  @output(error)
 }
 
-fn Textbook.observe(edit self, applied: F64, new_gains: Gains?) {
-  if @error is some(error) and new_gains is none {
-    proportional_term = @gains.proportional * error
-    if @inherited is none {
-      step = @gains.integral * @seconds
-      @integral_term += step * (error + (applied - @wanted(error)) / (@gains.proportional + step))
-      @integral_term = @integral_term.clamp(
-        limits.low - max(proportional_term, 0.0),
-        limits.high - min(proportional_term, 0.0),
-      )
-    } else {
-      @integral_term = applied - proportional_term
-    }
+fn Textbook.integrate(edit self, applied: F64, error: F64) {
+  step = @gains.integral * @seconds
+  @integral_term += step * (error + (applied - @wanted(error)) / (@gains.proportional + step))
 
-    @inherited = none
+  // What the gain gives up, the integral term takes on.
+  blended = (@old_gain - @gains.proportional) * step / (@gains.proportional + step)
+  @old_error = part_within(error, @old_error)
+  @old_gain -= blended
+  @integral_term += blended * @old_error
+}
+
+fn Textbook.explain(edit self, output: F64, error: F64) {
+  @old_error = error
+  @old_gain = if error == 0.0 { 0.0 } else { output / error }
+}
+
+fn Textbook.observe(edit self, reported: F64, new_gains: Gains?) {
+  applied = reported.clamp(limits.low, limits.high)
+  if @error is some(error) {
+    if @inherited is none and new_gains is none {
+      @integrate(applied, error)
+    } else {
+      kick = part_within(applied - @integral_term, @output(error) - @integral_term)
+      @integral_term = applied - kick
+      @explain(kick, if @inherited is none { error } else { @old_error })
+      if new_gains is none { @explain(@old_gain * part_within(error, @old_error), error) }
+    }
   } else {
-    @gains = new_gains else @gains
-    @inherited = applied
+    @integral_term = applied
+    @explain(0.0, 0.0)
   }
 
+  @inherited = if @error is none or new_gains is not none { applied } else { none }
+  @gains = new_gains else @gains
   @error = none
 }
 
@@ -123,7 +149,7 @@ fn run(setup: Setup, steps: [Step]) -> Trial {
   textbook = Textbook {
     gains: setup.gains_of(:candidate(0)),
     seconds: setup.pace.seconds,
-    integral_term: F64(setup.first_output),
+    integral_term: F64(setup.first_output).clamp(limits.low, limits.high),
   }
 
   sign = setup.process.direction

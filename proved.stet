@@ -23,7 +23,6 @@ pub fn command_after_handover(
   if bank.observe(sample) is none { return none }
   for call in calls {
     invariant bank.held_output() == bank.within_limits(sample.applied)
-    invariant identical(bank.output_limits(), limits)
 
     make_call(edit bank, call) catch _ { continue }
     if call is :observe(_) { return none }

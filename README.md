@@ -43,11 +43,11 @@ fn main() {
 | `Supervisor(candidates, fallback, settings, start)` | Puts candidate 0 in charge. `start` is the latest sample, best taken with the process at rest. |
 | `command(target, measurement)` | Returns the output of the controller in charge, within the limits and with no windup. |
 | `observe(sample)` | Scores every controller, and returns the handover if there was one. Call it once a period, with the measurement and the output that was then applied. |
-| `reset(index)` | Lets a ruled-out candidate compete again, with its score cut to the limit if it was higher. If it's still tracking too badly, the next sample rules it out again. |
+| `reset(index)` | Lets a ruled-out candidate compete again, with its score cut to the limit if it was higher. If it's still tracking too badly, the next sample rules it out again. The fallback's score isn't cut, so a reset alone can give a candidate the margin over it. |
 | `in_charge()`, `gains()`, `stay()` | Say who is in charge, with what gains, and for how long so far. |
 | `scores()`, `fallback_score()`, `ruled_out()` | Say how each controller is doing. |
 
-The first command after a handover repeats the last applied output, and the new controller carries on from there. To control by hand, or only to watch, call `observe` without `command`. A later `command` takes over in the same way.
+The first command after a handover repeats the last applied output, and the new controller carries on from there. To control by hand, or only to watch, call `observe` without `command`. A later `command` takes over in the same way. So ask for a command every period: with one every second period, the output never moves.
 
 To carry on without a bump, the new controller inherits the integral term, and a *carryover* makes up the rest of the output. The carryover shrinks in step with the error, so the output that a bad reading caused goes when the reading does. While the error lasts, it passes gradually into the integral term.
 
@@ -71,9 +71,10 @@ where the movement is that target's distance from its own recent mean. The score
 | `margin` | How much lower a rival's score has to be. The default is 0.1. |
 | `score_limit` | A candidate that scores more is ruled out. The default is 1.5, and infinity turns it off. |
 
-Having no model has two costs:
+Having no model has three costs:
 - **Data can show that a controller is bad, but never that it's safe.** Gains that are too high score well until they're in charge and start to oscillate. List only candidates that the process can survive for a few swings.
-- **A disturbance counts as bad tracking.** A change of load or a sensor spike far beyond the tolerance can rule out every candidate, and the fallback then runs until you reset them.
+- **A disturbance counts as bad tracking.** A change of load or a sensor spike far beyond the tolerance can rule out every candidate, and the fallback then runs until you reset them. A target beyond the actuator's reach can rule candidates out too.
+- **A bad reading can hide bad tracking.** A spike that the output doesn't react to, as under manual control, looks like a move of the target, and can keep a poor candidate in for ten averaging times or more. Drop readings that your sensor can't really give.
 
 ## What's proved
 For any calls in any order, at any period, and with gains of either sign:

@@ -346,8 +346,9 @@ pub fn Supervisor.observe(edit self, sample: Sample) -> Handover? fails ReadingE
   handover
 }
 
-// Lets a ruled-out candidate compete again. It keeps its score, up to the limit, so it still has
-// to earn control. The next sample rules it out again if it's still tracking too badly.
+// Lets a ruled-out candidate compete again. It keeps its score, up to the limit, which may be
+// enough to beat the fallback's. The next sample rules it out again if it's still tracking too
+// badly.
 pub fn Supervisor.reset(edit self, index: Int) fails NoSuchCandidate {
   claim succeeds == (0 <= index < @ruled_out().size)
   claim if fails { identical(self, old self) }

@@ -85,7 +85,7 @@ For any calls in any order, at any period, and with gains of either sign:
 - A reset lets one candidate back in and cuts its score to the limit. It changes no other score, nor who is in charge, nor the output.
 - After a handover, or a period with no command, every accepted command until the next accepted sample equals the last applied output, or the nearest limit if that was beyond one.
 - Any other command is the integral term plus `(proportional + integral × period) × error` plus any carryover, with the gains in charge, cut to the limits. Every command is finite and within the limits.
-- A handover keeps nothing of a wild reading. If you apply the commands, the sample that causes it and the next one leave the integral term alone. On target, a command that isn't a repeat is that term, with no carryover.
+- A handover doesn't let a wild reading into the integral term. If you apply and report the commands exactly, the sample that causes it and the next one leave that term alone. Once the measurement is on target, there's no carryover.
 - Every valid setup is accepted, and no other. A command is refused only if a reading, or that sum, isn't finite.
 - A refused call changes nothing, and no call panics.
 

@@ -10,7 +10,7 @@ pub data Sample {
   measurement: F64,  // The reading that was taken just before that output was applied.
 }
 
-// The range of outputs that the actuator accepts. Either end may be infinite.
+// The range of an actuator or a sensor. It includes both ends, and either may be infinite.
 pub data Limits { low: F64, high: F64 }
 
 pub type Share = F64 where 0.0 <= it <= 1.0

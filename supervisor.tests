@@ -224,6 +224,18 @@ test "a bad setting is named" {
   }
 }
 
+test "a sensor range needs its low end below its high end" {
+  (low, high) = each((5.0, 5.0), (120.0, 0.0), (F64.nan(), 120.0), (0.0, F64.nan()))
+  sensor_range = Limits { low, high }
+  expect new_bank(Settings { ..usual, sensor_range }) fails :bad_setting(:sensor_range)
+}
+
+test "either end of a sensor range may be infinite, and by default both are" {
+  sensor_range = Limits { low: each(0.0, -F64.infinity()), high: each(120.0, F64.infinity()) }
+  expect new_bank(Settings { ..usual, sensor_range }) succeeds
+  expect usual.sensor_range == Limits { low: -F64.infinity(), high: F64.infinity() }
+}
+
 test "a bad bank or start is refused" {
   crossed = Gains { proportional: 1.0, integral: -1.0 }
   cooler = Gains { proportional: -1.0, integral: -1.0 }

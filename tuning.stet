@@ -19,6 +19,8 @@ pub data Settings {
   margin: F64 = 0.1,
   // A candidate that scores more than this is ruled out. With infinity, none ever is.
   score_limit: F64 = 1.5,
+  // The measurements that the sensor can really give.
+  sensor_range: Limits = Limits { low: -F64.infinity(), high: F64.infinity() },
 }
 
 pub table Setting | requirement: Str {
@@ -30,6 +32,7 @@ pub table Setting | requirement: Str {
   minimum_stay    | "zero or more"
   margin          | "zero or more"
   score_limit     | "zero or more"
+  sensor_range    | "a range whose low end is below its high end"
 }
 
 // Each test is of what's allowed, so that a NaN doesn't pass.
@@ -46,6 +49,7 @@ pub fn first_invalid(settings: Settings) -> Setting? {
   if not (settings.minimum_stay >= 0s) { return :minimum_stay }
   if not (settings.margin >= 0.0) { return :margin }
   if not (settings.score_limit >= 0.0) { return :score_limit }
+  if not (settings.sensor_range.low < settings.sensor_range.high) { return :sensor_range }
   none
 }
 
@@ -59,4 +63,5 @@ pub spec fn are_valid(settings: Settings) -> Bool {
     and settings.minimum_stay >= 0s
     and settings.margin >= 0.0
     and settings.score_limit >= 0.0
+    and settings.sensor_range.low < settings.sensor_range.high
 }

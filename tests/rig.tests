@@ -1,0 +1,54 @@
+// The demo's bank and heater, for tests that run them together.
+import supervisor { Gains, Handover, Limits, Sample, Settings, Supervisor }
+import ../demo/heater { Heater, steady_power }
+
+pub const candidates = [
+  Gains { proportional: 0.35, integral: 0.0175 },
+  Gains { proportional: 1.0, integral: 0.05 },
+  Gains { proportional: 2.5, integral: 0.125 },
+]
+
+pub const cautious = Gains { proportional: 0.2, integral: 0.01 }
+
+pub const usual = Settings {
+  period: 1s,
+  output_limits: Limits { low: 0.0, high: 100.0 },
+  averaging_time: 2m,
+  memory: 20m,
+  tolerance: 2.0,
+  minimum_stay: 30s,
+}
+
+pub data Rig {
+  bank: Supervisor,
+  water: Heater,
+  flow: F64,
+  second: Int = 0,
+  handovers: List<(Int, Handover)> = [],  // Each one has the second at which it happened.
+}
+
+// Starts at rest at 45 degrees.
+pub fn Rig.new(rivals: [Gains], flow: F64, settings: Settings = usual) -> Rig {
+  start = Sample { applied: steady_power(45.0, flow), measurement: 45.0 }
+  Rig { bank: Supervisor(rivals, cautious, settings, start), water: Heater(45.0, flow), flow }
+}
+
+pub fn Rig.run(edit self, target: F64, seconds: Int) {
+  for _ in 0..seconds { @control(target, @water.temperature) }
+}
+
+// Runs one second of automatic control, with this reading from the sensor.
+pub fn Rig.control(edit self, target: F64, measurement: F64) {
+  applied = @bank.command(target, measurement)
+  if @bank.observe(Sample { applied, measurement }) is some(handover) {
+    @handovers.push((@second, handover))
+  }
+
+  @heat(applied)
+}
+
+// Runs the heater for a second, without telling the bank.
+pub fn Rig.heat(edit self, power: F64) {
+  @water.run_for_a_second(power, @flow)
+  @second += 1
+}

@@ -61,6 +61,7 @@ pub type Supervisor {
   candidates: List<Gains>,
   fallback: Gains,
   period: Duration,
+  sensor_range: Limits,
   yardstick: Yardstick,
   cards: List<Scorecard>,
   fallback_card: Scorecard,
@@ -111,6 +112,7 @@ pub type Supervisor {
   claim every pub method {
     identical(@selector.rules, old @selector.rules)
       and @period == old @period
+      and identical(@sensor_range, old @sensor_range)
       and identical(@yardstick, old @yardstick)
       and identical(@candidates, old @candidates)
       and identical(@fallback, old @fallback)
@@ -128,6 +130,7 @@ pub fn Supervisor.new(
     == (tuning.are_valid(settings)
       and start.applied.abs() <= 1e100
       and start.measurement.abs() <= 1e100
+      and settings.sensor_range.low <= start.measurement <= settings.sensor_range.high
       and are_usable(fallback, settings.period)
       and every gains in candidates {
         are_usable(gains, settings.period) and (gains.integral > 0.0) == (fallback.integral > 0.0)
@@ -143,6 +146,7 @@ pub fn Supervisor.new(
       and result.selector.rules.margin == settings.margin
       and result.selector.rules.score_limit == settings.score_limit
       and result.yardstick.limits == settings.output_limits
+      and result.sensor_range == settings.sensor_range
       and result.period == settings.period
       and result.stay() == 0s
   }
@@ -173,6 +177,7 @@ pub fn Supervisor.new(
     candidates,
     fallback,
     period,
+    sensor_range: settings.sensor_range,
     yardstick: Yardstick {
       newest_weight: 1.0 - share_left(period, settings.averaging_time),
       retention: share_left(period, settings.memory),
@@ -199,8 +204,8 @@ pub fn Supervisor.command(edit self, target: F64, measurement: F64) -> F64 fails
     result.is_finite() and @output_limits().low <= result <= @output_limits().high
   }
 
-  // It's refused only for a number that isn't finite.
-  claim succeeds == (target.is_finite() and measurement.is_finite() and wanted.is_finite())
+  // It's refused for a number that isn't finite or an impossible measurement, and for nothing else.
+  claim succeeds == (target.is_finite() and @sensor_can_give(measurement) and wanted.is_finite())
 
   // A held output is repeated, whatever the target and the measurement are.
   claim if succeeds and @held_output() is some(held) { result == @within_limits(held) }
@@ -235,6 +240,7 @@ pub fn Supervisor.observe(edit self, sample: Sample) -> Handover? fails ReadingE
   spec reached = (old self).output_limits().nearest(sample.applied)
 
   claim if fails { identical(self, old self) }
+  claim if succeeds { @sensor_can_give(sample.measurement) }
 
   // A candidate is ruled out for a score over the limit, and for nothing else.
   claim if succeeds {
@@ -456,6 +462,10 @@ spec fn are_usable(gains: Gains, period: Duration) -> Bool {
     } else {
       per_sample < 0.0 and gains.proportional <= 0.0
     }
+}
+
+spec fn Supervisor.sensor_can_give(self, measurement: F64) -> Bool {
+  measurement.is_finite() and @sensor_range.low <= measurement <= @sensor_range.high
 }
 
 pub spec fn Supervisor.output_limits(self) -> Limits { @yardstick.limits }

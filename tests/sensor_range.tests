@@ -1,5 +1,5 @@
 // Gives the supervisor readings that its sensor can't really give.
-import supervisor { Handover, Limits, Sample, Settings }
+import supervisor { Handover, Limits, Sample, Settings, Supervisor }
 import ./rig { Rig, candidates, usual }
 
 const ranged = Settings { ..usual, sensor_range: Limits { low: 0.0, high: 120.0 } }
@@ -19,4 +19,43 @@ test "an impossible reading under automatic control rules nobody out" {
   plant.control(45.0, 850.0) catch _ { plant.heat(0.0) }
   plant.run(45.0, seconds: 600)
   expect plant.bank.ruled_out() == [false, false, false]
+}
+
+// These reach both ends of a range of 40 to 50, and a little past them.
+type Reading = Int where 38 <= it <= 52
+type Action = command(i8) | observe(i8)
+
+// Returns whether the call was accepted.
+fn offer(edit bank: Supervisor, action: Action, measurement: F64) -> Bool {
+  {
+    match action {
+      :command(target) => _ = bank.command(F64(target), measurement)
+      :observe(applied) => _ = bank.observe(Sample { applied: F64(applied), measurement })
+    }
+
+    true
+  } catch _ {
+    false
+  }
+}
+
+test "a bank with a range acts like one that was never given the readings outside it" (
+  calls: List<(Action, Reading)>,
+) {
+  (low, high) = (each(40.0, -F64.infinity()), each(50.0, F64.infinity()))
+  var bank = Rig(candidates, 12.0, Settings { ..usual, sensor_range: Limits { low, high } }).bank
+  var spared = Rig(candidates, 12.0).bank
+  for (action, reading) in calls {
+    measurement = F64(reading)
+    is_possible = low <= measurement <= high
+    expect offer(edit bank, action, measurement) == is_possible
+    if is_possible { expect offer(edit spared, action, measurement) }
+  }
+
+  last = Sample { applied: 36.0, measurement: 45.0 }
+  expect bank.observe(last) == spared.observe(last)
+  expect bank.command(50.0, 45.0) == spared.command(50.0, 45.0)
+  expect bank.scores() == spared.scores() and bank.fallback_score() == spared.fallback_score()
+  expect bank.ruled_out() == spared.ruled_out()
+  expect bank.in_charge() == spared.in_charge() and bank.stay() == spared.stay()
 }

@@ -1,7 +1,6 @@
 # Notes
 
 ## Open questions
-- **Should a wild reading be left out of the scores?** Here it isn't, and that cuts both ways. One that the output reacts to can rule out every candidate. One that it doesn't react to, as under manual control, looks like a large move of the target, and keeps bad tracking from being scored: after one reading of 65535, an oscillating candidate kept the demo's heater for 27 minutes instead of 41 seconds. A setting for the sensor's range could refuse such readings.
 - **Should a reset count as an improvement on the fallback?** Here it can. It cuts the candidate's score to the limit, while the fallback remembers the same trouble in full. So a candidate with the fallback's own gains can take over as having outperformed it. Cutting the fallback's score too would make the candidate earn control, which might take long.
 - **Should an unreachable target rule candidates out?** Here it can, starting with the gentlest, although none could do better. Asking the demo's heater for 90 degrees at a flow that allows 65 ruled out two of the three. Pausing the scores at a limit would spare them, but also one that swings between the limits.
 
@@ -14,12 +13,14 @@
 6. A call that's refused, such as one with a broken reading, changes nothing.
 7. A reset changes only the candidate that it names, and leaves the output alone.
 8. A wild reading doesn't lock ordinary ones out, or wind a controller up, even if it causes a handover.
+9. A reading outside my sensor's range changes nothing, then or later.
 
 ## Other rules
 - The fallback is a controller of its own. To have its gains compete too, list them as a candidate as well.
 - Leaving the fallback is a voluntary switch, which needs the stay and the margin, even after a reset.
 - The margin is a difference between scores, and not a ratio.
 - A period with no command counts as manual control.
+- Of a command's or a sample's errors, `not_finite` comes first, then `out_of_range`, then `too_large`, whichever of its numbers is at fault.
 - A sample or a start with a number beyond ±1e100 is refused.
 - Gains with no integral action are refused, and so are gains of mixed direction, in one controller or across the bank.
 - Of candidates with equal scores, the earliest wins. A tie never unseats the one in charge, even with a margin of zero.

@@ -53,6 +53,8 @@ To carry on without a bump, the new controller inherits the integral term, and a
 
 A controller's output is `proportional × error + integral × ∫ error dt`, with the error as target minus measurement, and time in seconds. All the gains in a bank need the same sign, which is negative if more output lowers the measurement. A proportional gain may be zero, but an integral gain may not. Bad gains, bad settings, and readings that aren't finite or would overflow make the call fail. So does a sample or a start with a number beyond ±1e100.
 
+A command or a sample whose measurement is finite but outside `sensor_range` fails with `out_of_range`, and such a start is a bad start. Targets aren't checked against the range. **You have to choose a safe output while readings are refused,** since a refused command gives none. The supervisor doesn't learn what you applied, and afterward carries on from where it was. To have it carry on from your output, pass the first good reading to `observe` without asking for a command.
+
 ## Scores
 For each controller, the supervisor works backward from the applied output to the target that would have produced it. At an output limit, where many targets would, it takes the one that moved least. It then works out, with fading means,
 
@@ -70,11 +72,12 @@ where the movement is that target's distance from its own recent mean. The score
 | `minimum_stay` | How long a controller keeps control, unless it's ruled out. |
 | `margin` | How much lower a rival's score has to be. The default is 0.1. |
 | `score_limit` | A candidate that scores more is ruled out. The default is 1.5, and infinity turns it off. |
+| `sensor_range` | The measurements that your sensor can really give, including both ends. The low end has to be below the high one. Either may be infinite, and by default both are. |
 
 Having no model has three costs:
 - **Data can show that a controller is bad, but never that it's safe.** Gains that are too high score well until they're in charge and start to oscillate. List only candidates that the process can survive for a few swings.
 - **A disturbance counts as bad tracking.** A change of load or a sensor spike far beyond the tolerance can rule out every candidate, and the fallback then runs until you reset them. A target beyond the actuator's reach can rule candidates out too.
-- **A bad reading can hide bad tracking.** A spike that the output doesn't react to, as under manual control, looks like a move of the target, and can keep a poor candidate in for ten averaging times or more. Drop readings that your sensor can't really give.
+- **A bad reading can hide bad tracking.** A spike that the output doesn't react to, as under manual control, looks like a move of the target, and can keep a poor candidate in for ten averaging times or more. Set `sensor_range` to refuse readings that your sensor can't really give. A spike inside the range still counts, here and as a disturbance.
 
 ## What's proved
 For any calls in any order, at any period, and with gains of either sign:
@@ -86,7 +89,8 @@ For any calls in any order, at any period, and with gains of either sign:
 - After a handover, or a period with no command, every accepted command until the next accepted sample equals the last applied output, or the nearest limit if that was beyond one.
 - Any other command is the integral term plus `(proportional + integral × period) × error` plus any carryover, with the gains in charge, cut to the limits. Every command is finite and within the limits.
 - A handover doesn't let a wild reading into the integral term. If you apply and report the commands exactly, the sample that causes it and the next one leave that term alone. Once the measurement is on target, there's no carryover.
-- Every valid setup is accepted, and no other. A command is refused only if a reading, or that sum, isn't finite.
+- Every valid setup is accepted, and no other. A command is refused only if a reading or that sum isn't finite, or the measurement is outside the sensor's range.
+- No start, command or sample is accepted with a measurement outside the sensor's range.
 - A refused call changes nothing, and no call panics.
 
 If the error holds steady through a handover, the second command has no bump either: it moves by at most one period of integral action, plus 1e-6 for rounding. That's proved for a command, its sample and another command, with no further handover, and with the same nonzero error as the command before the handover. After a period with no command, it's proved for any error. It assumes an output and an integral term within ±1e6, an error within ±1e4, and `proportional` and `integral × period` within ±1,000. The laws that span several calls are in [proved.stet](proved.stet).

@@ -82,6 +82,8 @@ pub spec fn Scorecard.has_history_of(self, other: Scorecard) -> Bool {
   identical(self, Scorecard { ..other, score: @score })
 }
 
+pub fn Limits.has(self, value: F64) -> Bool { @low <= value <= @high }
+
 pub fn Limits.nearest(self, output: F64) -> F64 {
   if output < @low { @low } else if output > @high { @high } else { output }
 }

@@ -30,7 +30,7 @@ pub type SetupError =
   | opposes_fallback(Size)
   | bad_start
 
-pub type ReadingError = not_finite | too_large
+pub type ReadingError = not_finite | too_large | out_of_range
 pub data NoSuchCandidate { index: Int }
 
 SetupError is Shown {
@@ -39,7 +39,7 @@ SetupError is Shown {
       :bad_setting(setting) => "{setting.name} has to be {setting.requirement}"
       :bad_gains(controller) => "{controller} needs finite gains of one sign, with integral action"
       :opposes_fallback(index) => "candidate {index} acts in the opposite direction to the fallback"
-      :bad_start => "the starting sample isn't finite, or is too large"
+      :bad_start => "the starting sample isn't finite, is too large, or is outside sensor_range"
     }
   }
 }
@@ -49,6 +49,7 @@ ReadingError is Shown {
     match self {
       :not_finite => "a reading isn't finite"
       :too_large => "a reading is so large that the arithmetic would overflow"
+      :out_of_range => "the measurement is outside sensor_range"
     }
   }
 }
@@ -164,7 +165,9 @@ pub fn Supervisor.new(
   if tuning.first_invalid(settings) is some(setting) { fail :bad_setting(setting) }
   period = settings.period
   check_bank(candidates, fallback, period)
-  if not is_in_range(start) { fail :bad_start }
+  if not (is_small_enough(start) and settings.sensor_range.has(start.measurement)) {
+    fail :bad_start
+  }
 
   rules = Rules {
     minimum_stay: settings.minimum_stay,
@@ -228,6 +231,7 @@ pub fn Supervisor.command(edit self, target: F64, measurement: F64) -> F64 fails
   }
 
   if not (target.is_finite() and measurement.is_finite()) { fail :not_finite }
+  if not @sensor_range.has(measurement) { fail :out_of_range }
   @driver.command(target - measurement, @yardstick.limits) else fail :too_large
 }
 
@@ -335,7 +339,8 @@ pub fn Supervisor.observe(edit self, sample: Sample) -> Handover? fails ReadingE
   }
 
   if not is_finite(sample) { fail :not_finite }
-  if not is_in_range(sample) { fail :too_large }
+  if not @sensor_range.has(sample.measurement) { fail :out_of_range }
+  if not is_small_enough(sample) { fail :too_large }
   cards = @cards.map(card => card.after(sample, @yardstick) else fail ReadingError.too_large)
   @fallback_card = @fallback_card.after(sample, @yardstick) else fail :too_large
   @cards = cards
@@ -447,7 +452,7 @@ fn is_finite(sample: Sample) -> Bool {
 // gain and the tolerance.
 const largest_reading = 1e100
 
-fn is_in_range(sample: Sample) -> Bool {
+fn is_small_enough(sample: Sample) -> Bool {
   sample.applied.abs() <= largest_reading and sample.measurement.abs() <= largest_reading
 }
 

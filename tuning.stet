@@ -19,7 +19,7 @@ pub data Settings {
   margin: F64 = 0.1,
   // A candidate that scores more than this is ruled out. With infinity, none ever is.
   score_limit: F64 = 1.5,
-  // The measurements that the sensor can really give.
+  // The measurements that the sensor can really give. Any other is refused.
   sensor_range: Limits = Limits { low: -F64.infinity(), high: F64.infinity() },
 }
 

@@ -1,6 +1,6 @@
 // Gives the supervisor readings that its sensor can't really give.
 import supervisor { Handover, Limits, Sample, Settings, Supervisor }
-import ./rig { Rig, candidates, usual }
+import ./rig { Rig, candidates, cautious, usual }
 
 const ranged = Settings { ..usual, sensor_range: Limits { low: 0.0, high: 120.0 } }
 
@@ -19,6 +19,43 @@ test "an impossible reading under automatic control rules nobody out" {
   plant.control(45.0, 850.0) catch _ { plant.heat(0.0) }
   plant.run(45.0, seconds: 600)
   expect plant.bank.ruled_out() == [false, false, false]
+}
+
+test "both ends of the range are accepted, and neither a target nor an output is checked" {
+  var bank = Rig(candidates, 12.0, ranged).bank
+  measurement = each(0.0, 45.0, 120.0)
+  expect bank.command(each(45.0, 500.0), measurement) succeeds
+  expect bank.observe(Sample { applied: each(36.0, 500.0), measurement }) succeeds
+  expect Supervisor(candidates, cautious, ranged, Sample { applied: 500.0, measurement }) succeeds
+}
+
+test "a measurement outside the range has its own error, unless it isn't finite" {
+  var bank = Rig(candidates, 12.0, ranged).bank
+  for measurement in [-0.001, 120.001, 65535.0, 1e200] {
+    expect bank.command(45.0, measurement) fails :out_of_range
+    expect bank.observe(Sample { applied: 36.0, measurement }) fails :out_of_range
+  }
+
+  for measurement in [F64.nan(), F64.infinity(), -F64.infinity()] {
+    expect bank.command(45.0, measurement) fails :not_finite
+    expect bank.observe(Sample { applied: 36.0, measurement }) fails :not_finite
+  }
+
+  expect bank == Rig(candidates, 12.0, ranged).bank
+}
+
+test "the call's other number comes first if it isn't finite, and last if it's too large" {
+  var bank = Rig(candidates, 12.0, ranged).bank
+  expect bank.command(F64.nan(), 121.0) fails :not_finite
+  expect bank.observe(Sample { applied: F64.nan(), measurement: 121.0 }) fails :not_finite
+  expect bank.command(-F64.max_value(), F64.max_value()) fails :out_of_range
+  expect bank.observe(Sample { applied: 1e200, measurement: 121.0 }) fails :out_of_range
+  expect bank.observe(Sample { applied: 1e200, measurement: 120.0 }) fails :too_large
+}
+
+test "a start outside the range is a bad start" {
+  start = Sample { applied: 36.0, measurement: each(-1.0, 121.0) }
+  expect Supervisor(candidates, cautious, ranged, start) fails :bad_start
 }
 
 // These reach both ends of a range of 40 to 50, and a little past them.

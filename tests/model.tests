@@ -55,17 +55,41 @@ fn fading_mean(values: [F64], initial: F64 = 0.0) -> F64 {
   total
 }
 
+// Half the averaging time is two periods, so it takes two earlier samples at the same limit.
+fn is_paused(history: [Sample], index: Int) -> Bool {
+  if index < 2 { return false }
+  latest = history[index - 2..index + 1]
+  latest.all(sample => sample.applied <= 0.0) or latest.all(sample => sample.applied >= 8.0)
+}
+
 fn plain_score(gains: Gains, first: Sample, history: [Sample]) -> F64 {
-  targets = targets_for(gains, first, history)
+  var targets = List<F64>(), measurements = List<F64>()
+  for index, target in targets_for(gains, first, history) {
+    if is_paused(history, index) { continue }
+    targets.push(target)
+    measurements.push(history[index].measurement)
+  }
+
   var errors = List<F64>(), moves = List<F64>(), worst = 0.0
   for index, target in targets {
-    errors.push((target - history[index].measurement).powi(2))
+    errors.push((target - measurements[index]).powi(2))
     moves.push((target - fading_mean(targets[..index], first.measurement)).powi(2))
     ratio = (fading_mean(errors) / (fading_mean(moves) + 9.0)).sqrt()
     worst = max(worst, ratio * score_fade.powi(targets.size - 1 - index))
   }
 
   worst
+}
+
+fn expect_plain_scores(first: Sample, history: [Sample]) {
+  var bank = Supervisor(candidates, fallback, settings, first)
+  for sample in history { _ = bank.observe(sample) }
+
+  for index, score in bank.scores() {
+    expect (score - plain_score(candidates[index], first, history)).abs() < 1e-9
+  }
+
+  expect (bank.fallback_score() - plain_score(fallback, first, history)).abs() < 1e-9
 }
 
 // This reaches both limits, and a little past them.
@@ -82,14 +106,23 @@ test "every controller is scored alike, whether in charge, waiting or out" (
   })
 
   first = Sample { applied: F64(first_output), measurement: F64(first_reading) }
-  var bank = Supervisor(candidates, fallback, settings, first)
-  for sample in history { _ = bank.observe(sample) }
+  expect_plain_scores(first, history)
+}
 
-  for index, score in bank.scores() {
-    expect (score - plain_score(candidates[index], first, history)).abs() < 1e-9
+type Stretch = List<i8> where it.size <= 6
+
+test "so it is when each output lasts for several samples, as in a spell at a limit" (
+  first_output: Output,
+  stretches: List<(Output, Stretch)>,
+) {
+  var history = List<Sample>()
+  for (applied, readings) in stretches {
+    for reading in readings {
+      history.push(Sample { applied: F64(applied), measurement: F64(reading) })
+    }
   }
 
-  expect (bank.fallback_score() - plain_score(fallback, first, history)).abs() < 1e-9
+  expect_plain_scores(Sample { ..start, applied: F64(first_output) }, history)
 }
 
 test "no wild reading stops it from accepting ordinary ones afterward" (target: F64, wild: Sample) {

@@ -1,6 +1,6 @@
 // Keeps the output at a limit, for long enough to pause the scoring.
-import supervisor { Handover, Sample }
-import ./rig { Rig, candidates }
+import supervisor { Handover, Sample, Settings }
+import ./rig { Rig, candidates, usual }
 
 test "a target just out of reach rules nobody out" {
   var plant = Rig(candidates, 20.0)  // Full power only reaches 65 degrees.
@@ -28,4 +28,32 @@ test "scores stand still after half the averaging time at a limit, until the out
   expect bank.in_charge() == :candidate(0) and bank.stay() == 600s
   _ = bank.observe(Sample { ..full, applied: 0.0 })
   expect bank.scores()[0].to_fixed(4) == "1.2754"
+}
+
+// A sample has how far its output is beyond the limit, and its reading.
+type Call = observe(u8, i16) | command(i8) | reset(i8) | refused_sample
+
+test "once scoring is paused, no calls at that limit rule anybody out" (calls: List<Call>) {
+  (limit, outward) = each((0.0, -1.0), (100.0, 1.0))
+  var bank = Rig(candidates, 20.0, Settings { ..usual, averaging_time: 4s }).bank
+  for _ in 0..2 {
+    _ = bank.observe(Sample { applied: limit, measurement: 45.0 })
+  }
+
+  for call in calls {
+    were_out = copy bank.ruled_out()
+    match call {
+      :observe(beyond, reading) => {
+        applied = limit + outward * F64(beyond)
+        _ = bank.observe(Sample { applied, measurement: F64(reading) })
+      }
+      :command(target) => _ = bank.command(F64(target), 45.0)
+      :reset(index) => bank.reset(Int(index).floor_mod(3))
+      :refused_sample => {
+        expect bank.observe(Sample { applied: 50.0, measurement: 1e200 }) fails :too_large
+      }
+    }
+
+    for index, is_out in bank.ruled_out() { expect were_out[index] or not is_out }
+  }
 }

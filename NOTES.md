@@ -2,7 +2,6 @@
 
 ## Open questions
 - **Should a reset count as an improvement on the fallback?** Here it can. It cuts the candidate's score to the limit, while the fallback remembers the same trouble in full. So a candidate with the fallback's own gains can take over as having outperformed it. Cutting the fallback's score too would make the candidate earn control, which might take long.
-- **Should an unreachable target rule candidates out?** Here it can, starting with the gentlest, although none could do better. Asking the demo's heater for 90 degrees at a flow that allows 65 ruled out two of the three. Pausing the scores at a limit would spare them, but also one that swings between the limits.
 
 ## Rules that always hold
 1. Exactly one controller is in charge, and it's never a ruled-out candidate.
@@ -14,6 +13,7 @@
 7. A reset changes only the candidate that it names, and leaves the output alone.
 8. A wild reading doesn't lock ordinary ones out, or wind a controller up, even if it causes a handover.
 9. A reading outside my sensor's range changes nothing, then or later.
+10. Once scoring is paused, staying at that limit rules nobody out, however long it lasts.
 
 ## Other rules
 - The fallback is a controller of its own. To have its gains compete too, list them as a candidate as well.
@@ -32,3 +32,4 @@
 - If the caller applies more than a command asked for at a handover, the extra joins the integral term.
 - Of several commands in one period, only the last accepted one affects later commands.
 - A target that's raised beyond the actuator's reach is only scored as far as the applied output reveals it.
+- A sample that would overflow a score is refused even while scoring is paused, so that rule 8 holds.

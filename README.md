@@ -42,8 +42,8 @@ fn main() {
 |-|-|
 | `Supervisor(candidates, fallback, settings, start)` | Puts candidate 0 in charge. `start` is the latest sample, best taken with the process at rest. |
 | `command(target, measurement)` | Returns the output of the controller in charge, within the limits and with no windup. |
-| `observe(sample)` | Scores every controller, and returns the handover if there was one. Call it once a period, with the measurement and the output that was then applied. |
-| `reset(index)` | Lets a ruled-out candidate compete again, with its score cut to the limit if it was higher. If it's still tracking too badly, the next sample rules it out again. The fallback's score isn't cut, so a reset alone can give a candidate the margin over it. |
+| `observe(sample)` | Scores every controller, unless scoring is paused, and returns the handover if there was one. Call it once a period, with the measurement and the output that was then applied. |
+| `reset(index)` | Lets a ruled-out candidate compete again, with its score cut to the limit if it was higher. If it's still tracking too badly, the next scored sample rules it out again. The fallback's score isn't cut, so a reset alone can give a candidate the margin over it. |
 | `in_charge()`, `gains()`, `stay()` | Say who is in charge, with what gains, and for how long so far. |
 | `scores()`, `fallback_score()`, `ruled_out()` | Say how each controller is doing. |
 
@@ -62,11 +62,13 @@ For each controller, the supervisor works backward from the applied output to th
 
 where the movement is that target's distance from its own recent mean. The score rises to this figure at once, and fades slowly. Zero is perfect, and 1 means that the error is about as large as the movement and the tolerance together.
 
+Scoring pauses during a long *spell*, which is a run of accepted samples whose applied outputs are all at or beyond the same limit, whether commanded or set by hand. An output between the limits ends it, and one at the other limit begins a new one. The start, refused calls and resets don't count. A sample is paused if the earlier ones of its spell, at a period each, add up to half the averaging time or more. It changes no mean and no score, and nothing fades. All else goes on: targets are still worked backward, the stay grows, and a switch that's due happens.
+
 | Setting | Meaning |
 |-|-|
 | `period` | The time between samples. |
 | `output_limits` | The actuator's range. Either end may be infinite. Leave its rounding, lag and rate limit out of `applied`, since they're part of the process. |
-| `averaging_time` | The span of the means. Start with the time that the process takes to settle. |
+| `averaging_time` | The span of the means, and twice the time at a limit that pauses the scoring. Start with the time that the process takes to settle. |
 | `memory` | How long a bad score takes to fade by about 60%. Start with ten times the averaging time. |
 | `tolerance` | The error that's acceptable while the target holds still, in the measurement's units. |
 | `minimum_stay` | How long a controller keeps control, unless it's ruled out. |
@@ -76,7 +78,7 @@ where the movement is that target's distance from its own recent mean. The score
 
 Having no model has three costs:
 - **Data can show that a controller is bad, but never that it's safe.** Gains that are too high score well until they're in charge and start to oscillate. List only candidates that the process can survive for a few swings.
-- **A disturbance counts as bad tracking.** A change of load or a sensor spike far beyond the tolerance can rule out every candidate, and the fallback then runs until you reset them. A target beyond the actuator's reach can rule candidates out too.
+- **A disturbance counts as bad tracking.** A change of load or a sensor spike far beyond the tolerance can rule out every candidate, and the fallback then runs until you reset them. The first part of a spell is scored, so a target beyond the actuator's reach can still rule a candidate out before the pause.
 - **A bad reading can hide bad tracking.** A spike that the output doesn't react to, as under manual control, looks like a move of the target, and can keep a poor candidate in for ten averaging times or more. Set `sensor_range` to refuse readings that your sensor can't really give. A spike inside the range still counts, here and as a disturbance.
 
 ## What's proved

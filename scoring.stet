@@ -43,8 +43,14 @@ pub fn Scorecard.new(gains: Gains, period: Duration, start: Sample) -> Scorecard
   }
 }
 
-// Returns the card with one more sample in it, or none if its numbers would overflow.
-pub fn Scorecard.after(self, sample: Sample, yardstick: Yardstick) -> Scorecard? {
+// Returns the card with one more sample in it, or none if its numbers would overflow. A paused
+// sample is worked backward like any other, but is left out of the means and the score.
+pub fn Scorecard.after(
+  self,
+  sample: Sample,
+  yardstick: Yardstick,
+  is_paused: Bool = false,
+) -> Scorecard? {
   var controller = @controller
   exact_target = sample.measurement + controller.follow(sample.applied)
 
@@ -63,6 +69,10 @@ pub fn Scorecard.after(self, sample: Sample, yardstick: Yardstick) -> Scorecard?
   if not (recent.is_finite() and mean_demand.is_finite() and exact_target.is_finite()) {
     return none
   }
+
+  // This follows the test for overflow, or a paused sample could leave no way back to ordinary
+  // ones.
+  if is_paused { return Scorecard { ..self, controller, last_target: target } }
 
   // Any high gain looks good once another controller has calmed the process. If its bad score
   // weren't remembered, it would win control straight back and oscillate again.

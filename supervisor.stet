@@ -13,6 +13,7 @@ import ./driving { Carryover, Command, Driver }
 import ./pi { Pi }
 import ./scoring { Scorecard, Yardstick }
 import ./selection { Rules, Selector }
+import ./spells { Spell }
 import ./tuning
 
 pub type Gains = pi.Gains
@@ -62,10 +63,12 @@ pub type Supervisor {
   candidates: List<Gains>,
   fallback: Gains,
   period: Duration,
+  averaging_time: Duration,
   sensor_range: Limits,
   yardstick: Yardstick,
   cards: List<Scorecard>,
   fallback_card: Scorecard,
+  spell: Spell = Spell {},
   selector: Selector,
   driver: Driver,
 }
@@ -180,6 +183,7 @@ pub fn Supervisor.new(
     candidates,
     fallback,
     period,
+    averaging_time: settings.averaging_time,
     sensor_range: settings.sensor_range,
     yardstick: Yardstick {
       newest_weight: 1.0 - share_left(period, settings.averaging_time),
@@ -236,7 +240,8 @@ pub fn Supervisor.command(edit self, target: F64, measurement: F64) -> F64 fails
 }
 
 // Scores every controller on one period's sample, rules out the candidates that are over the limit,
-// and returns the handover if there was one. A sample that's refused changes nothing.
+// and returns the handover if there was one. A sample that's refused changes nothing. The scores
+// stand still once the output has been at one limit for half the averaging time.
 pub fn Supervisor.observe(edit self, sample: Sample) -> Handover? fails ReadingError {
   spec rules = (old @selector).rules
   spec before = (old self).in_charge()
@@ -341,9 +346,14 @@ pub fn Supervisor.observe(edit self, sample: Sample) -> Handover? fails ReadingE
   if not is_finite(sample) { fail :not_finite }
   if not @sensor_range.has(sample.measurement) { fail :out_of_range }
   if not is_small_enough(sample) { fail :too_large }
-  cards = @cards.map(card => card.after(sample, @yardstick) else fail ReadingError.too_large)
-  @fallback_card = @fallback_card.after(sample, @yardstick) else fail :too_large
+
+  spell = @spell.after(sample.applied, @yardstick.limits, @period)
+  is_paused = spell.pauses_scoring(@averaging_time)
+  cards =
+    @cards.map(card => card.after(sample, @yardstick, is_paused) else fail ReadingError.too_large)
+  @fallback_card = @fallback_card.after(sample, @yardstick, is_paused) else fail :too_large
   @cards = cards
+  @spell = spell
 
   handover = @selector.review(@period, @cards.map(card => card.score), @fallback_card.score)
   applied = @yardstick.limits.nearest(sample.applied)
@@ -358,8 +368,8 @@ pub fn Supervisor.observe(edit self, sample: Sample) -> Handover? fails ReadingE
 }
 
 // Lets a ruled-out candidate compete again. It keeps its score, up to the limit, which may be
-// enough to beat the fallback's. The next sample rules it out again if it's still tracking too
-// badly.
+// enough to beat the fallback's. The next scored sample rules it out again if it's still tracking
+// too badly.
 pub fn Supervisor.reset(edit self, index: Int) fails NoSuchCandidate {
   claim succeeds == (0 <= index < @ruled_out().size)
   claim if fails { identical(self, old self) }

@@ -7,6 +7,7 @@ pub data Settings {
   // The actuator's range. Commands stay inside it, and scores allow for outputs that it cut short.
   output_limits: Limits,
   // The span that errors are averaged over. Start with the time that the process takes to settle.
+  // Scoring pauses once the output has been at one limit for half of this.
   averaging_time: Duration,
   // How long a bad score takes to fade by about 60%. Start with ten times the averaging time.
   memory: Duration,

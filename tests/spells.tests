@@ -1,6 +1,6 @@
 // Keeps the output at a limit, for long enough to pause the scoring.
-import supervisor { Handover, Sample, Settings }
-import ./rig { Rig, candidates, usual }
+import supervisor { Gains, Handover, Sample, Settings, Supervisor }
+import ./rig { Rig, candidates, cautious, usual }
 
 test "a target just out of reach rules nobody out" {
   var plant = Rig(candidates, 20.0)  // Full power only reaches 65 degrees.
@@ -28,6 +28,65 @@ test "scores stand still after half the averaging time at a limit, until the out
   expect bank.in_charge() == :candidate(0) and bank.stay() == 600s
   _ = bank.observe(Sample { ..full, applied: 0.0 })
   expect bank.scores()[0].to_fixed(4) == "1.2754"
+}
+
+// Gives the bank a sample, and returns whether that moved the fallback's score.
+fn is_scored(edit bank: Supervisor, applied: F64) -> Bool {
+  before = bank.fallback_score()
+  _ = bank.observe(Sample { applied, measurement: 40.0 })
+  bank.fallback_score() != before
+}
+
+fn at_full_power(averaging_time: Duration) -> Supervisor {
+  start = Sample { applied: 100.0, measurement: 45.0 }
+  Supervisor(candidates, cautious, Settings { ..usual, averaging_time }, start)
+}
+
+test "a spell's first sample is scored, and so is any other before half the averaging time" {
+  (averaging_time, count) = each((1us, 1), (2s, 1), (2s + 1us, 2), (4s, 2), (5s, 3))
+  applied = each(-1.0, 0.0, 100.0, 101.0)
+  var bank = at_full_power(averaging_time)
+  for earlier in 0..5 { expect is_scored(edit bank, applied) == (earlier < count) }
+}
+
+test "an output between the limits, or at the other one, starts the count again" {
+  var bank = at_full_power(4s)
+  outputs = [100.0, 101.0, 100.0, each(99.9, 0.0), 100.0, 100.0, 100.0]
+  expect outputs.map(applied => is_scored(edit bank, applied))
+    == [true, true, false, true, true, true, false]
+}
+
+test "commands, refused calls and resets neither lengthen a spell nor end it" {
+  var bank = at_full_power(6s)
+  for earlier in 0..5 {
+    expect is_scored(edit bank, 100.0) == (earlier < 3)
+    expect bank.ruled_out()[0] == (earlier == 2)
+    bank.reset(0)
+    _ = bank.command(45.0, 45.0)
+    for applied in [100.0, 50.0, 0.0] {
+      expect bank.observe(Sample { applied, measurement: 1e200 }) fails :too_large
+    }
+  }
+}
+
+test "a switch that falls due during a pause happens" {
+  var plant = Rig(candidates, 20.0, Settings { ..usual, minimum_stay: 10m })
+  plant.run(66.0, seconds: 30)
+  full = Sample { applied: 100.0, measurement: plant.water.temperature }
+  for _ in 30..599 { expect plant.bank.observe(full) is none }
+  paused = plant.bank.scores()
+  expect plant.bank.observe(full)
+    == Handover { from: :candidate(0), to: :candidate(2), reason: :outperformed }
+  expect plant.bank.scores() == paused
+}
+
+test "a sample that would overflow is refused in a pause too, and locks nothing out" {
+  faint = Gains { proportional: 0.0, integral: 1e-60 }
+  full = Sample { applied: 100.0, measurement: 45.0 }
+  var bank = Supervisor([faint], cautious, usual, full)
+  for _ in 0..100 { _ = bank.observe(full) }
+  expect bank.observe(Sample { ..full, applied: 1e100 }) fails :too_large
+  expect bank.observe(Sample { ..full, applied: 50.0 }) succeeds
 }
 
 // A sample has how far its output is beyond the limit, and its reading.

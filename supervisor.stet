@@ -276,6 +276,11 @@ pub fn Supervisor.observe(edit self, sample: Sample) -> Handover? fails ReadingE
     stayed >= rules.minimum_stay and @clearly_beats(@in_charge(), before)
   }
 
+  // The fallback is never outperformed by its own gains, whatever was reset.
+  claim if before == :fallback and @in_charge() is :candidate(winner) {
+    not identical(@candidates[winner], @fallback)
+  }
+
   // A switch that's due isn't put off.
   claim if succeeds and @in_charge() == before and stayed >= rules.minimum_stay {
     every index, is_out in @ruled_out() { is_out or not @clearly_beats(:candidate(index), before) }
@@ -383,6 +388,13 @@ pub fn Supervisor.reset(edit self, index: Int) fails NoSuchCandidate {
     limit = @selector.rules.score_limit
     @cards[other].has_history_of(card)
       and @cards[other].score == if other == index { min(card.score, limit) } else { card.score }
+  }
+
+  // It gives nobody a margin over the fallback that they didn't already have.
+  claim every other in 0..@cards.size {
+    if @clearly_beats(:candidate(other), :fallback) {
+      (old self).clearly_beats(:candidate(other), :fallback)
+    }
   }
 
   // Resetting a candidate that isn't ruled out is harmless.

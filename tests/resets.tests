@@ -1,6 +1,6 @@
 // Resets candidates, and checks that they still have to earn control from the fallback.
-import supervisor { Gains, Handover }
-import ./rig { Rig, candidates, cautious }
+import supervisor { Gains, Handover, Sample, Settings }
+import ./rig { Rig, candidates, cautious, usual }
 
 // The target begins at 45, and alternates with the other one every 300 seconds.
 fn run_until(edit plant: Rig, end: Int, other_target: F64) {
@@ -36,4 +36,32 @@ test "a better candidate earns control after a reset, in time" {
   run_until(edit plant, 2400, other_target: 50.0)
   expect plant.handovers[0]
     == (2138, Handover { from: :fallback, to: :candidate(0), reason: :outperformed })
+}
+
+type Position = Int where 0 <= it < 3
+type Call = observe(u8, u8) | reset(Position)
+
+test "the fallback never loses to its own gains, whatever is reset and whenever" (
+  calls: List<Call>,
+) {
+  settings = Settings {
+    ..usual,
+    averaging_time: each(100ms, 3s),
+    memory: each(2s, 20m),
+    minimum_stay: 0s,
+    margin: 0.0,
+  }
+
+  var plant = Rig([cautious, candidates[2], cautious], 12.0, settings)
+  plant.control(45.0, 850.0)
+  expect plant.bank.in_charge() == :fallback
+  for call in calls {
+    match call {
+      :observe(applied, reading) => {
+        sample = Sample { applied: F64(applied), measurement: F64(reading) }
+        if plant.bank.observe(sample)?.from == :fallback { expect plant.bank.gains() != cautious }
+      }
+      :reset(index) => plant.bank.reset(index)
+    }
+  }
 }

@@ -1,7 +1,7 @@
 # Notes
 
 ## Open questions
-- **Should a reset count as an improvement on the fallback?** Here it can. It cuts the candidate's score to the limit, while the fallback remembers the same trouble in full. So a candidate with the fallback's own gains can take over as having outperformed it. Cutting the fallback's score too would make the candidate earn control, which might take long.
+None.
 
 ## Rules that always hold
 1. Exactly one controller is in charge, and it's never a ruled-out candidate.
@@ -10,10 +10,11 @@
 4. The fallback takes over when no candidate remains, and at no other time.
 5. A handover doesn't bump the output. The output may jump back afterward if the error does.
 6. A call that's refused, such as one with a broken reading, changes nothing.
-7. A reset changes only the candidate that it names, and leaves the output alone.
+7. A reset changes only the candidate that it names, and leaves the output alone. The one exception is that letting a ruled-out candidate back in also cuts the fallback's score to the limit, if it was higher.
 8. A wild reading doesn't lock ordinary ones out, or wind a controller up, even if it causes a handover.
 9. A reading outside my sensor's range changes nothing, then or later.
 10. Once scoring is paused, staying at that limit rules nobody out, however long it lasts.
+11. A candidate with the fallback's own gains never takes over from the fallback, whatever I reset and whenever.
 
 ## Other rules
 - The fallback is a controller of its own. To have its gains compete too, list them as a candidate as well.
@@ -27,7 +28,6 @@
 - Exactly the minimum stay, and exactly the margin, are enough. A score exactly at the limit isn't ruled out.
 - The first controller has a minimum stay too. A refused sample doesn't count toward a stay.
 - A bank may be empty, and the fallback then runs alone.
-- Resetting a candidate that isn't ruled out changes nothing.
 - To the controller in charge, an applied output beyond a limit counts as that limit, in a start or a sample. Scores use it as it was given.
 - If the caller applies more than a command asked for at a handover, the extra joins the integral term.
 - Of several commands in one period, only the last accepted one affects later commands.

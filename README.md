@@ -43,7 +43,7 @@ fn main() {
 | `Supervisor(candidates, fallback, settings, start)` | Puts candidate 0 in charge. `start` is the latest sample, best taken with the process at rest. |
 | `command(target, measurement)` | Returns the output of the controller in charge, within the limits and with no windup. |
 | `observe(sample)` | Scores every controller, unless scoring is paused, and returns the handover if there was one. Call it once a period, with the measurement and the output that was then applied. |
-| `reset(index)` | Lets a ruled-out candidate compete again, with its score cut to the limit if it was higher. If it's still tracking too badly, the next scored sample rules it out again. The fallback's score isn't cut, so a reset alone can give a candidate the margin over it. |
+| `reset(index)` | Lets a ruled-out candidate compete again, with its score cut to the limit if it was higher. If it's still tracking too badly, the next scored sample rules it out again. The fallback's score is cut in the same way, so the candidate has to earn the margin, and the fallback may run longer for that: 16 minutes in one test on the demo's heater. Resetting a candidate that isn't ruled out changes nothing. |
 | `in_charge()`, `gains()`, `stay()` | Say who is in charge, with what gains, and for how long so far. |
 | `scores()`, `fallback_score()`, `ruled_out()` | Say how each controller is doing. |
 
@@ -87,7 +87,7 @@ For any calls in any order, at any period, and with gains of either sign:
 - A controller that isn't ruled out loses control only with both the minimum stay and the margin met, and does so at the first accepted sample that meets them. Every change is reported.
 - A candidate is ruled out when an accepted sample leaves its score over the limit, and for nothing else. It stays out until it's reset.
 - Control goes to the remaining candidate with the best score, the earliest if they tie, and to the fallback only if none remain.
-- A reset lets one candidate back in and cuts its score to the limit. It changes no other score, nor who is in charge, nor the output.
+- A reset lets one candidate back in and cuts its score and the fallback's to the limit. It changes no other score, no mean, nor who is in charge, nor the output. It gives nobody a margin over the fallback that they didn't have.
 - After a handover, or a period with no command, every accepted command until the next accepted sample equals the last applied output, or the nearest limit if that was beyond one.
 - Any other command is the integral term plus `(proportional + integral × period) × error` plus any carryover, with the gains in charge, cut to the limits. Every command is finite and within the limits.
 - A handover doesn't let a wild reading into the integral term. If you apply and report the commands exactly, the sample that causes it and the next one leave that term alone. Once the measurement is on target, there's no carryover.

@@ -100,13 +100,13 @@ pub type Supervisor {
 
   // Only a sample moves control, or changes anything about a candidate that wasn't reset.
   claim every pub method except [observe] {
-    @in_charge() == (old self).in_charge()
-      and @stay() == (old self).stay()
-      and identical(@fallback_card, old @fallback_card)
+    @in_charge() == (old self).in_charge() and @stay() == (old self).stay()
   }
 
   claim every pub method except [observe, reset] {
-    identical(@cards, old @cards) and identical(@selector, old @selector)
+    identical(@cards, old @cards)
+      and identical(@fallback_card, old @fallback_card)
+      and identical(@selector, old @selector)
   }
 
   // A held output lasts until the next sample, and a reset has no effect on commands.
@@ -372,9 +372,9 @@ pub fn Supervisor.observe(edit self, sample: Sample) -> Handover? fails ReadingE
   handover
 }
 
-// Lets a ruled-out candidate compete again. It keeps its score, up to the limit, which may be
-// enough to beat the fallback's. The next scored sample rules it out again if it's still tracking
-// too badly.
+// Lets a ruled-out candidate compete again. It keeps its score, up to the limit. The fallback's is
+// cut to the limit too, or the reset alone would pass for an improvement on it. The next scored
+// sample rules the candidate out again if it's still tracking too badly.
 pub fn Supervisor.reset(edit self, index: Int) fails NoSuchCandidate {
   claim succeeds == (0 <= index < @ruled_out().size)
   claim if fails { identical(self, old self) }
@@ -383,11 +383,17 @@ pub fn Supervisor.reset(edit self, index: Int) fails NoSuchCandidate {
     @ruled_out()[other] == (was_out and other != index)
   }
 
-  // It cuts that candidate's score to the limit, and touches no other score and no history.
+  // It cuts that candidate's score to the limit, and touches no other candidate and no history.
   claim every other, card in old @cards {
     limit = @selector.rules.score_limit
     @cards[other].has_history_of(card)
       and @cards[other].score == if other == index { min(card.score, limit) } else { card.score }
+  }
+
+  // If it lets a candidate back in, it cuts the fallback's score too.
+  claim @fallback_card.has_history_of(old @fallback_card)
+  claim if succeeds and (old self).ruled_out()[index] {
+    @fallback_score() == min((old self).fallback_score(), @selector.rules.score_limit)
   }
 
   // It gives nobody a margin over the fallback that they didn't already have.
@@ -401,8 +407,10 @@ pub fn Supervisor.reset(edit self, index: Int) fails NoSuchCandidate {
   claim if succeeds and not (old self).ruled_out()[index] { identical(self, old self) }
 
   if not (0 <= index < @cards.size) { fail NoSuchCandidate { index } }
+  if not @selector.is_out[index] { return }
   @selector.reset(index)
   @cards[index].forgive(@selector.rules.score_limit)
+  @fallback_card.forgive(@selector.rules.score_limit)
 }
 
 pub fn Supervisor.in_charge(self) -> Controller {

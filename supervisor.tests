@@ -148,14 +148,36 @@ test "a reset forgives a remembered score, but gives no head start" {
   expect not bank.ruled_out()[0]
 }
 
-test "a reset forgives only the candidate that it names" {
+test "a reset forgives only the fallback and the candidate that it names" {
   var bank = Supervisor([gentle, gentle], gentle, usual, rest)
   _ = bank.observe(upset)
   bad_score = bank.fallback_score()
   expect bad_score > 2.0
   bank.reset(1)
-  expect bank.scores() == [bad_score, 2.0] and bank.fallback_score() == bad_score
+  expect bank.scores() == [bad_score, 2.0] and bank.fallback_score() == 2.0
   expect bank.ruled_out() == [true, false]
+}
+
+test "resetting a candidate that isn't ruled out doesn't cut the fallback's score" {
+  var bank = new_bank()
+  _ = bank.observe(upset)
+  before = copy bank
+  bank.reset(1)
+  expect bank == before and bank.fallback_score() > 2.0
+}
+
+test "a reset leaves the fallback its means, and any score that's under the limit" {
+  var bank = Supervisor([gentle], each(gentle, brisk), usual, rest)
+  _ = bank.observe(upset)
+  var untouched = copy bank
+  bank.reset(0)
+  expect bank.fallback_score() == min(untouched.fallback_score(), 2.0)
+
+  // This sets a new worst score, which comes from the means alone.
+  worse = Sample { applied: 37.0, measurement: 30.0 }
+  _ = bank.observe(worse)
+  _ = untouched.observe(worse)
+  expect bank.fallback_score() == untouched.fallback_score()
 }
 
 test "a reset leaves the fallback's output alone, during the handover and after it" {

@@ -88,6 +88,7 @@ For any calls in any order, at any period, and with gains of either sign:
 - A candidate is ruled out when an accepted sample leaves its score over the limit, and for nothing else. It stays out until it's reset.
 - Control goes to the remaining candidate with the best score, the earliest if they tie, and to the fallback only if none remain.
 - A reset lets one candidate back in and cuts its score and the fallback's to the limit. It changes no other score, no mean, nor who is in charge, nor the output. It gives nobody a margin over the fallback that they didn't have.
+- A candidate whose gains are identical to the fallback's never takes over from the fallback, whatever is reset and whenever.
 - After a handover, or a period with no command, every accepted command until the next accepted sample equals the last applied output, or the nearest limit if that was beyond one.
 - Any other command is the integral term plus `(proportional + integral × period) × error` plus any carryover, with the gains in charge, cut to the limits. Every command is finite and within the limits.
 - A handover doesn't let a wild reading into the integral term. If you apply and report the commands exactly, the sample that causes it and the next one leave that term alone. Once the measurement is on target, there's no carryover.

@@ -92,6 +92,33 @@ pub spec fn Scorecard.has_history_of(self, other: Scorecard) -> Bool {
   identical(self, Scorecard { ..other, score: @score })
 }
 
+pub spec fn Scorecard.is_no_better_than(self, twin: Scorecard) -> Bool {
+  @has_history_of(twin) and @score >= twin.score
+}
+
+// No sample lets a card overtake its twin.
+pub proof fn stays_no_better(
+  card: Scorecard,
+  twin: Scorecard,
+  sample: Sample,
+  yardstick: Yardstick,
+  is_paused: Bool,
+) {
+  claim if card.is_no_better_than(twin)
+      and card.after(sample, yardstick, is_paused) is some(next)
+      and twin.after(sample, yardstick, is_paused) is some(next_twin) {
+    next.is_no_better_than(next_twin)
+  }
+
+  fading_keeps_order(card.score, twin.score, yardstick.retention)
+}
+
+proof fn fading_keeps_order(worse: F64, better: F64, retention: Share) {
+  require worse.is_finite(), better.is_finite()
+
+  claim if worse >= better { worse * retention >= better * retention }
+}
+
 pub fn Limits.has(self, value: F64) -> Bool { @low <= value <= @high }
 
 pub fn Limits.nearest(self, output: F64) -> F64 {

@@ -86,6 +86,11 @@ pub type Supervisor {
   claim every index, card in @cards { card.controller.runs(@candidates[index], @period) }
   claim @fallback_card.controller.runs(@fallback, @period)
 
+  // A candidate with the fallback's own gains never scores better than the fallback.
+  claim every index, card in @cards {
+    if identical(@candidates[index], @fallback) { card.is_no_better_than(@fallback_card) }
+  }
+
   // No candidate that's still competing has a score over the limit.
   claim every index, card in @cards {
     @selector.is_out[index] or card.score <= @selector.rules.score_limit
@@ -359,6 +364,13 @@ pub fn Supervisor.observe(edit self, sample: Sample) -> Handover? fails ReadingE
   @fallback_card = @fallback_card.after(sample, @yardstick, is_paused) else fail :too_large
   @cards = cards
   @spell = spell
+  prove every index, card in old @cards {
+    if card.is_no_better_than(old @fallback_card) {
+      @cards[index].is_no_better_than(@fallback_card)
+    }
+  } by {
+    scoring.stays_no_better(card, old @fallback_card, sample, @yardstick, is_paused)
+  }
 
   handover = @selector.review(@period, @cards.map(card => card.score), @fallback_card.score)
   applied = @yardstick.limits.nearest(sample.applied)

@@ -86,9 +86,10 @@ For any calls in any order, at any period, and with gains of either sign:
 - Exactly one controller is in charge, and it's never a ruled-out candidate. Candidate 0 begins, or the fallback if there are no candidates.
 - A controller that isn't ruled out loses control only with both the minimum stay and the margin met, and does so at the first accepted sample that meets them. Every change is reported.
 - A candidate is ruled out when an accepted sample leaves its score over the limit, and for nothing else. It stays out until it's reset.
+- Spells are timed as described above, and a paused sample changes no mean and no score. Once scoring is paused, staying at that limit rules nobody out, however long it lasts.
 - Control goes to the remaining candidate with the best score, the earliest if they tie, and to the fallback only if none remain.
 - A reset lets one candidate back in and cuts its score and the fallback's to the limit. It changes no other score, no mean, nor who is in charge, nor the output. It gives nobody a margin over the fallback that they didn't have.
-- A candidate whose gains are identical to the fallback's never takes over from the fallback, whatever is reset and whenever.
+- A candidate whose gains are the fallback's, bit for bit, never takes over from the fallback, whatever is reset and whenever.
 - After a handover, or a period with no command, every accepted command until the next accepted sample equals the last applied output, or the nearest limit if that was beyond one.
 - Any other command is the integral term plus `(proportional + integral × period) × error` plus any carryover, with the gains in charge, cut to the limits. Every command is finite and within the limits.
 - A handover doesn't let a wild reading into the integral term. If you apply and report the commands exactly, the sample that causes it and the next one leave that term alone. Once the measurement is on target, there's no carryover.
@@ -99,7 +100,7 @@ For any calls in any order, at any period, and with gains of either sign:
 If the error holds steady through a handover, the second command has no bump either: it moves by at most one period of integral action, plus 1e-6 for rounding. That's proved for a command, its sample and another command, with no further handover, and with the same nonzero error as the command before the handover. After a period with no command, it's proved for any error. It assumes an output and an integral term within ±1e6, an error within ±1e4, and `proportional` and `integral × period` within ±1,000. The laws that span several calls are in [proved.stet](proved.stet).
 
 ## What's only tested
-- That the scores follow the formula above, by comparison with a plain version, and that a cooler scores as its mirror image does. The proofs only show that each score is finite and is kept with its own controller's gains.
+- That the scores follow the formula above, by comparison with a plain version, and that a cooler scores as its mirror image does. That includes scoring each sample that isn't paused, and working targets backward through a pause. The proofs show that each score is finite and is kept with its own controller's gains, but not what a scored sample makes it.
 - How the integral term moves and the carryover shrinks from one sample to the next, by comparison with a plain controller over generated calls.
 - That it doesn't wind up at a limit, and that a longer sensor fault leaves no more behind than integral action does.
 - That ordinary samples are accepted, even after wild ones. No proof says that `observe` has to accept a sample, and a gain or a tolerance as small as 1e-100 can still make it refuse ordinary ones.

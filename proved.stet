@@ -80,7 +80,6 @@ pub fn move_after_hold(edit bank: Supervisor, target: F64, measurement: F64) -> 
     identical(left, kick - proportional * error)
   }
 
-  prove (left - (kick - proportional * error)).abs() <= 1e-8 by { cases error == 0.0 }
   next = bank.command(target, measurement)
   proof carryover_cancels(
     applied, next, integral_term, kick, left, proportional, per_sample, error, limits,
@@ -107,7 +106,12 @@ proof fn carryover_cancels(
     per_sample.abs() <= 1e3,
     error.abs() <= 1e4
   require limits.low <= applied <= limits.high
-  require kick == applied - integral_term, (carryover - (kick - proportional * error)).abs() <= 1e-8
+  require kick == applied - integral_term
+  require if error == 0.0 {
+    kick == 0.0 and carryover == 0.0
+  } else {
+    identical(carryover, kick - proportional * error)
+  }
 
   spec wanted = integral_term + (proportional + per_sample) * error + carryover
 
@@ -115,6 +119,7 @@ proof fn carryover_cancels(
 
   claim (next - applied).abs() <= (per_sample * error).abs() + 1e-6
 
+  prove (carryover - (kick - proportional * error)).abs() <= 1e-8 by { cases error == 0.0 }
   prove (wanted - applied - per_sample * error).abs() <= 1e-7
   prove (wanted - applied).abs() <= (per_sample * error).abs() + 5e-7
   prove wanted.abs() <= 1e8
@@ -130,4 +135,28 @@ pub fn run_period(edit bank: Supervisor, target: F64, measurement: F64) -> Bool 
 
   applied = bank.command(target, measurement)
   bank.observe(Sample { applied, measurement }) is not none
+}
+
+// Once scoring is paused, staying at that limit rules nobody out, however long it lasts and
+// whatever else is called.
+pub fn stay_at_limit(edit bank: Supervisor, calls: [Call]) {
+  proved require bank.paused_at() is not none
+  proved require every call in calls {
+    if call is :observe(sample) { bank.side_reached_by(sample.applied) == bank.paused_at() }
+  }
+
+  claim every index, is_out in bank.ruled_out() {
+    if is_out { (old bank).ruled_out()[index] }
+  }
+
+  for call in calls {
+    invariant bank.paused_at() == (old bank).paused_at()
+    invariant identical(bank.output_limits(), (old bank).output_limits())
+    invariant bank.ruled_out().size == (old bank).ruled_out().size
+    invariant every index, is_out in bank.ruled_out() {
+      if is_out { (old bank).ruled_out()[index] }
+    }
+
+    make_call(edit bank, call) catch _ { continue }
+  }
 }

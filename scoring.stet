@@ -92,6 +92,12 @@ pub spec fn Scorecard.has_history_of(self, other: Scorecard) -> Bool {
   identical(self, Scorecard { ..other, score: @score })
 }
 
+// Whether two cards have the same means and the same score.
+pub spec fn Scorecard.has_figures_of(self, other: Scorecard) -> Bool {
+  identical(self, Scorecard { ..other, controller: @controller, last_target: @last_target })
+}
+
+// Whether it has the same gains and history as the other card, and at least its score.
 pub spec fn Scorecard.is_no_better_than(self, twin: Scorecard) -> Bool {
   @has_history_of(twin) and @score >= twin.score
 }

@@ -13,7 +13,7 @@ import ./driving { Carryover, Command, Driver }
 import ./pi { Pi }
 import ./scoring { Scorecard, Yardstick }
 import ./selection { Rules, Selector }
-import ./spells { Spell }
+import ./spells { Side, Spell }
 import ./tuning
 
 pub type Gains = pi.Gains
@@ -74,6 +74,7 @@ pub type Supervisor {
 }
   claim @cards.size == @candidates.size and @cards.size == @selector.is_out.size
   claim @selector.rules.score_limit >= 0.0 and @yardstick.limits.low < @yardstick.limits.high
+  claim @period > 0s and @averaging_time > 0s
   claim if @driver.held_output is some(output) { output.is_finite() }
 
   // Commands come from the gains of whoever is in charge, at the bank's period.
@@ -114,6 +115,9 @@ pub type Supervisor {
       and identical(@selector, old @selector)
   }
 
+  // Only a sample lengthens or ends a spell.
+  claim every pub method except [observe] { @spell == old @spell }
+
   // A held output lasts until the next sample, and a reset has no effect on commands.
   claim every pub method except [observe] { identical(@held_output(), (old self).held_output()) }
   claim every pub method except [observe, command] { identical(@driver, old @driver) }
@@ -121,6 +125,7 @@ pub type Supervisor {
   claim every pub method {
     identical(@selector.rules, old @selector.rules)
       and @period == old @period
+      and @averaging_time == old @averaging_time
       and identical(@sensor_range, old @sensor_range)
       and identical(@yardstick, old @yardstick)
       and identical(@candidates, old @candidates)
@@ -157,7 +162,9 @@ pub fn Supervisor.new(
       and result.yardstick.limits == settings.output_limits
       and result.sensor_range == settings.sensor_range
       and result.period == settings.period
+      and result.averaging_time == settings.averaging_time
       and result.stay() == 0s
+      and result.spell == Spell { side: none, age: 0s }
   }
 
   // It keeps the gains that it was given, and its first command carries on from the start's output.
@@ -261,6 +268,20 @@ pub fn Supervisor.observe(edit self, sample: Sample) -> Handover? fails ReadingE
     every index, was_out in (old self).ruled_out() {
       @ruled_out()[index] == (was_out or @score_of(:candidate(index)) > rules.score_limit)
     }
+  }
+
+  // A sample at the same limit lengthens the spell by a period, and any other starts afresh.
+  claim if succeeds {
+    side = @side_reached_by(sample.applied)
+    goes_on = side is not none and side == (old @spell).side
+    @spell == Spell { side, age: if goes_on { (old @spell).age + @period } else { 0s } }
+  }
+
+  // A paused sample changes no mean and no score, and rules nobody out.
+  claim if succeeds and @paused_at() is not none {
+    @ruled_out() == (old self).ruled_out()
+      and @fallback_card.has_figures_of(old @fallback_card)
+      and every index, card in old @cards { @cards[index].has_figures_of(card) }
   }
 
   // Every change of control is reported, with its true reason, and starts a new stay.
@@ -519,6 +540,16 @@ pub spec fn Supervisor.output_limits(self) -> Limits { @yardstick.limits }
 
 pub spec fn Supervisor.within_limits(self, output: F64) -> F64 {
   min(max(output, @output_limits().low), @output_limits().high)
+}
+
+internal spec fn Supervisor.side_reached_by(self, output: F64) -> Side? {
+  if output <= @output_limits().low { return :low }
+  if output >= @output_limits().high { :high } else { none }
+}
+
+// The limit at which the latest sample was paused, or none if it wasn't.
+internal spec fn Supervisor.paused_at(self) -> Side? {
+  if @spell.age >= @averaging_time - @spell.age { @spell.side } else { none }
 }
 
 // The output that commands repeat while a controller is taking over.

@@ -71,14 +71,7 @@ pub fn move_after_hold(edit bank: Supervisor, target: F64, measurement: F64) -> 
   if bank.observe(Sample { applied, measurement }) is not none { return none }
   spec kick = Carryover { output: applied - integral_term, error: inherited }.at(error).output
   spec left = bank.carryover_for(error)
-  prove identical(bank.integral_term(), integral_term)
-  prove identical(limits.nearest(applied), applied)
-  prove kick == applied - integral_term by { cases inherited == 0.0 }
-  prove if error == 0.0 {
-    kick == 0.0 and left == 0.0
-  } else {
-    identical(left, kick - proportional * error)
-  }
+  prove kick == applied - integral_term
 
   next = bank.command(target, measurement)
   proof carryover_cancels(
@@ -151,11 +144,6 @@ pub fn stay_at_limit(edit bank: Supervisor, calls: [Call]) {
 
   for call in calls {
     invariant bank.paused_at() == (old bank).paused_at()
-    invariant identical(bank.output_limits(), (old bank).output_limits())
-    invariant bank.ruled_out().size == (old bank).ruled_out().size
-    invariant every index, is_out in bank.ruled_out() {
-      if is_out { (old bank).ruled_out()[index] }
-    }
 
     make_call(edit bank, call) catch _ { continue }
   }

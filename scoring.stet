@@ -70,8 +70,7 @@ pub fn Scorecard.after(
     return none
   }
 
-  // This follows the test for overflow, or a paused sample could leave no way back to ordinary
-  // ones.
+  // This has to come after the test for overflow, or a paused sample could lock ordinary ones out.
   if is_paused { return Scorecard { ..self, controller, last_target: target } }
 
   // Any high gain looks good once another controller has calmed the process. If its bad score

@@ -4,17 +4,21 @@
 None.
 
 ## Rules that always hold
-1. Exactly one controller is in charge, and it's never a ruled-out candidate.
+Scores and "ruled out" are those of the present band, unless a rule names another. A sample that changes band counts in the new one.
+
+1. Exactly one controller is in charge, and a candidate is never in charge in a band where it's ruled out.
 2. A controller that isn't ruled out loses control only after its minimum stay, and only to a candidate that beats it by the margin.
-3. A candidate that scores over the limit is ruled out, and stays out until I reset it.
+3. A candidate that scores over the limit is ruled out in that band, and stays out until I reset it there.
 4. The fallback takes over when no candidate remains, and at no other time.
-5. A handover doesn't bump the output. The output may jump back afterward if the error does.
+5. A handover doesn't bump the output, even at a change of band. The output may jump back afterward if the error does.
 6. A call that's refused, such as one with a broken reading, changes nothing.
-7. A reset changes only the candidate that it names, and leaves the output alone. The one exception is that letting a ruled-out candidate back in also cuts the fallback's score to the limit, if it was higher.
+7. A reset changes only the candidate that it names, and leaves the output alone. The one exception is that letting a ruled-out candidate back in also cuts the fallback's score in that band to the limit, if it was higher.
 8. A wild reading doesn't lock ordinary ones out, or wind a controller up, even if it causes a handover.
 9. A reading outside my sensor's range changes nothing, then or later.
-10. Once scoring is paused, staying at that limit rules nobody out, however long it lasts.
+10. Once a spell has paused the scoring, staying at that limit rules nobody out in any band, however long it lasts. A pause for settling makes no such promise.
 11. A candidate with the fallback's own gains never takes over from the fallback, whatever I reset and whenever.
+12. No sample or reset in one band changes another band's scores, or who is ruled out there.
+13. With no boundaries and no loads, every answer is that of a supervisor without bands.
 
 ## Other rules
 - The fallback is a controller of its own. To have its gains compete too, list them as a candidate as well.
@@ -22,7 +26,7 @@ None.
 - The margin is a difference between scores, and not a ratio.
 - A period with no command counts as manual control.
 - Of a command's or a sample's errors, `not_finite` comes first, then `out_of_range`, then `too_large`, whichever of its numbers is at fault.
-- A sample or a start with a number beyond ±1e100 is refused.
+- A sample or a start with a number beyond ±1e100 is refused. A load is checked even if there are no boundaries.
 - Gains with no integral action are refused, and so are gains of mixed direction, in one controller or across the bank.
 - Of candidates with equal scores, the earliest wins. A tie never unseats the one in charge, even with a margin of zero.
 - Exactly the minimum stay, and exactly the margin, are enough. A score exactly at the limit isn't ruled out.
@@ -34,3 +38,5 @@ None.
 - Of several commands in one period, only the last accepted one affects later commands.
 - A target that's raised beyond the actuator's reach is only scored as far as the applied output reveals it.
 - A sample that would overflow a score is refused even while scoring is paused, so that rule 8 holds.
+- A load is compared with the boundary plus or minus the deadband, as floating point rounds that sum. So 4.1 is 0.1 above 4.
+- A refused sample neither changes band nor counts toward settling. An accepted one with no load does count toward it.

@@ -23,34 +23,35 @@ pub data Yardstick {
   limits: Limits,
 }
 
-// The means are fading ones, so that a score follows a process that changes.
-pub type Scorecard {
-  pub readonly controller: Pi,
-  last_target: F64,
-  mean_target: F64,
-  mean_cost: F64 = 0.0,
-  mean_demand: F64 = 0.0,
-  pub readonly score: F64 = 0.0,
-}
+// One controller's targets, as they're worked backward from the samples.
+pub type Trial { pub readonly controller: Pi, last_target: F64, pub readonly mean_target: F64 }
+
+// How well those targets were tracked. The means are fading ones, so that a score follows a process
+// that changes.
+pub type Scorecard { mean_cost: F64, mean_demand: F64, pub readonly score: F64 }
   claim @score.is_finite()
 
 // Begins as if the controller had been holding the process on target at the given sample.
-pub fn Scorecard.new(gains: Gains, period: Duration, start: Sample) -> Scorecard {
-  Scorecard {
+pub fn Trial.new(gains: Gains, period: Duration, start: Sample) -> Trial {
+  Trial {
     controller: Pi(gains, period, start.applied),
     last_target: start.measurement,
     mean_target: start.measurement,
   }
 }
 
-// Returns the card with one more sample in it, or none if its numbers would overflow. A paused
-// sample is worked backward like any other, but is left out of the means and the score.
-pub fn Scorecard.after(
+pub fn Scorecard.new() -> Scorecard { Scorecard { mean_cost: 0.0, mean_demand: 0.0, score: 0.0 } }
+
+// Returns the trial and its card with one more sample in them, or none if their numbers would
+// overflow. A paused sample is worked backward like any other, but is left out of the means and the
+// score.
+pub fn Trial.after(
   self,
+  card: Scorecard,
   sample: Sample,
   yardstick: Yardstick,
   is_paused: Bool = false,
-) -> Scorecard? {
+) -> (Trial, Scorecard)? {
   var controller = @controller
   exact_target = sample.measurement + controller.follow(sample.applied)
 
@@ -63,20 +64,23 @@ pub fn Scorecard.after(
   // measurement's scale has its zero.
   weight = yardstick.newest_weight
   mean_target = blend(@mean_target, target, weight)
-  mean_cost = blend(@mean_cost, square(target - sample.measurement), weight)
-  mean_demand = blend(@mean_demand, square(target - @mean_target), weight)
+  mean_cost = blend(card.mean_cost, square(target - sample.measurement), weight)
+  mean_demand = blend(card.mean_demand, square(target - @mean_target), weight)
   recent = (mean_cost / (mean_demand + square(yardstick.tolerance))).sqrt()
   if not (recent.is_finite() and mean_demand.is_finite() and exact_target.is_finite()) {
     return none
   }
 
   // This has to come after the test for overflow, or a paused sample could lock ordinary ones out.
-  if is_paused { return Scorecard { ..self, controller, last_target: target } }
+  if is_paused {
+    return (Trial { ..self, controller, last_target: target }, card)
+  }
 
   // Any high gain looks good once another controller has calmed the process. If its bad score
   // weren't remembered, it would win control straight back and oscillate again.
-  score = max(recent, @score * yardstick.retention)
-  Scorecard { controller, last_target: target, mean_target, mean_cost, mean_demand, score }
+  score = max(recent, card.score * yardstick.retention)
+  trial = Trial { controller, last_target: target, mean_target }
+  (trial, Scorecard { mean_cost, mean_demand, score })
 }
 
 // Forgets any part of the score that's over the limit. The means stay as they are.
@@ -91,18 +95,14 @@ pub spec fn Scorecard.has_history_of(self, other: Scorecard) -> Bool {
   identical(self, Scorecard { ..other, score: @score })
 }
 
-// Whether two cards have the same means and the same score.
-pub spec fn Scorecard.has_figures_of(self, other: Scorecard) -> Bool {
-  identical(self, Scorecard { ..other, controller: @controller, last_target: @last_target })
-}
-
-// Whether it has the same gains and history as the other card, and at least its score.
+// Whether it has the same history as the other card, and at least its score.
 pub spec fn Scorecard.is_no_better_than(self, twin: Scorecard) -> Bool {
   @has_history_of(twin) and @score >= twin.score
 }
 
 // No sample lets a card overtake its twin.
 pub proof fn stays_no_better(
+  trial: Trial,
   card: Scorecard,
   twin: Scorecard,
   sample: Sample,
@@ -110,8 +110,8 @@ pub proof fn stays_no_better(
   is_paused: Bool,
 ) {
   claim if card.is_no_better_than(twin)
-      and card.after(sample, yardstick, is_paused) is some(next)
-      and twin.after(sample, yardstick, is_paused) is some(next_twin) {
+      and trial.after(card, sample, yardstick, is_paused) is some((_, next))
+      and trial.after(twin, sample, yardstick, is_paused) is some((_, next_twin)) {
     next.is_no_better_than(next_twin)
   }
 

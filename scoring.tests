@@ -5,8 +5,8 @@ const no_limits = Limits { low: -F64.infinity(), high: F64.infinity() }
 const plain = Yardstick { newest_weight: 0.25, retention: 0.0, tolerance: 4.0, limits: no_limits }
 
 fn score_of(samples: [Sample], yardstick: Yardstick = plain, start: Sample = rest) -> F64? {
-  var card = Scorecard(gains, 1s, start)
-  for sample in samples { card = try card.after(sample, yardstick) }
+  var trial = Trial(gains, 1s, start), card = Scorecard()
+  for sample in samples { (trial, card) = try trial.after(card, sample, yardstick) }
   card.score
 }
 
@@ -27,14 +27,17 @@ test "a measurement that runs against the output scores worse than one that foll
 test "a steady target is recovered even while the output is at a limit" (readings: List<u8>) {
   direction = each(1.0, -1.0)
   signed = Gains { proportional: 3.0 * direction, integral: direction }
-  var controller = Pi(signed, 1s, rest.applied), card = Scorecard(signed, 1s, rest)
+  var controller = Pi(signed, 1s, rest.applied), trial = Trial(signed, 1s, rest), card = Scorecard()
   for reading in readings {
     measurement = F64(reading)
     applied = controller.output(50.0 - measurement).clamp(0.0, 100.0)
     _ = controller.follow(applied)
-    card = card.after(Sample { applied, measurement }, Yardstick { ..plain, limits })
-      else panic("it's small")
-    expect (card.last_target - 50.0).abs() < 1e-9
+    (trial, card) = trial.after(
+      card,
+      Sample { applied, measurement },
+      Yardstick { ..plain, limits },
+    ) else panic("it's small")
+    expect (trial.last_target - 50.0).abs() < 1e-9
   }
 }
 

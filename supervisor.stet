@@ -11,7 +11,7 @@ must not panic
 
 import ./driving { Carryover, Command, Driver }
 import ./pi { Pi }
-import ./scoring { Scorecard, Yardstick }
+import ./scoring { Scorecard, Trial, Yardstick }
 import ./selection { Rules, Selector }
 import ./spells { Side, Spell }
 import ./tuning
@@ -66,12 +66,15 @@ pub type Supervisor {
   averaging_time: Duration,
   sensor_range: Limits,
   yardstick: Yardstick,
+  trials: List<Trial>,
+  fallback_trial: Trial,
   cards: List<Scorecard>,
   fallback_card: Scorecard,
   spell: Spell = Spell {},
   selector: Selector,
   driver: Driver,
 }
+  claim @trials.size == @candidates.size
   claim @cards.size == @candidates.size and @cards.size == @selector.is_out.size
   claim @selector.rules.score_limit >= 0.0 and @yardstick.limits.low < @yardstick.limits.high
   claim @period > 0s and @averaging_time > 0s
@@ -84,12 +87,14 @@ pub type Supervisor {
   }
 
   // Each controller is scored with its own gains.
-  claim every index, card in @cards { card.controller.runs(@candidates[index], @period) }
-  claim @fallback_card.controller.runs(@fallback, @period)
+  claim every index, trial in @trials { trial.controller.runs(@candidates[index], @period) }
+  claim @fallback_trial.controller.runs(@fallback, @period)
 
   // A candidate with the fallback's own gains never scores better than the fallback.
   claim every index, card in @cards {
-    if identical(@candidates[index], @fallback) { card.is_no_better_than(@fallback_card) }
+    if identical(@candidates[index], @fallback) {
+      identical(@trials[index], @fallback_trial) and card.is_no_better_than(@fallback_card)
+    }
   }
 
   // No candidate that's still competing has a score over the limit.
@@ -113,6 +118,11 @@ pub type Supervisor {
     identical(@cards, old @cards)
       and identical(@fallback_card, old @fallback_card)
       and identical(@selector, old @selector)
+  }
+
+  // Only a sample moves the targets that were worked backward.
+  claim every pub method except [observe] {
+    identical(@trials, old @trials) and identical(@fallback_trial, old @fallback_trial)
   }
 
   // Only a sample lengthens or ends a spell.
@@ -203,8 +213,10 @@ pub fn Supervisor.new(
       tolerance: settings.tolerance,
       limits: settings.output_limits,
     },
-    cards: candidates.map(gains => Scorecard(gains, period, start)),
-    fallback_card: Scorecard(fallback, period, start),
+    trials: candidates.map(gains => Trial(gains, period, start)),
+    fallback_trial: Trial(fallback, period, start),
+    cards: List.filled(candidates.size, Scorecard()),
+    fallback_card: Scorecard(),
     selector: Selector(candidates.size, rules),
     driver: Driver.at_rest(candidates.first() else fallback, period, applied),
   }
@@ -280,8 +292,12 @@ pub fn Supervisor.observe(edit self, sample: Sample) -> Handover? fails ReadingE
   // A paused sample changes no mean and no score, and rules nobody out.
   claim if succeeds and @paused_at() is not none {
     @ruled_out() == (old self).ruled_out()
-      and @fallback_card.has_figures_of(old @fallback_card)
-      and every index, card in old @cards { @cards[index].has_figures_of(card) }
+      and identical(@cards, old @cards)
+      and identical(@fallback_card, old @fallback_card)
+      and identical(@fallback_trial.mean_target, old @fallback_trial.mean_target)
+      and every index, trial in old @trials {
+        identical(@trials[index].mean_target, trial.mean_target)
+      }
   }
 
   // Every change of control is reported, with its true reason, and starts a new stay.
@@ -380,17 +396,26 @@ pub fn Supervisor.observe(edit self, sample: Sample) -> Handover? fails ReadingE
 
   spell = @spell.after(sample.applied, @yardstick.limits, @period)
   is_paused = spell.pauses_scoring(@averaging_time)
-  cards =
-    @cards.map(card => card.after(sample, @yardstick, is_paused) else fail ReadingError.too_large)
-  @fallback_card = @fallback_card.after(sample, @yardstick, is_paused) else fail :too_large
-  @cards = cards
+  updates = List.filled_by(@trials.size, index => {
+    @trials[index].after(@cards[index], sample, @yardstick, is_paused)
+      else fail ReadingError.too_large
+  })
+
+  (@fallback_trial, @fallback_card) =
+    @fallback_trial.after(@fallback_card, sample, @yardstick, is_paused) else fail :too_large
+  for index, update in updates { (@trials[index], @cards[index]) = update }
   @spell = spell
   prove every index, card in old @cards {
-    if card.is_no_better_than(old @fallback_card) {
-      @cards[index].is_no_better_than(@fallback_card)
-    }
+    if identical(@candidates[index], @fallback) { @cards[index].is_no_better_than(@fallback_card) }
   } by {
-    scoring.stays_no_better(card, old @fallback_card, sample, @yardstick, is_paused)
+    scoring.stays_no_better(
+      old @fallback_trial,
+      card,
+      old @fallback_card,
+      sample,
+      @yardstick,
+      is_paused,
+    )
   }
 
   handover = @selector.review(@period, @cards.map(card => card.score), @fallback_card.score)

@@ -23,33 +23,14 @@ pub type Selector {
   pub readonly rules: Rules,
   pub readonly in_charge: Controller,
   pub readonly stay: Duration,
-  pub readonly is_out: List<Bool>,
 }
-  // Whoever is in charge exists, and isn't ruled out.
-  claim if @in_charge is :candidate(index) { index < @is_out.size and not @is_out[index] }
-
-  claim every method {
-    @is_out.size == old @is_out.size and identical(@rules, old @rules)
-  }
-
-  // Only a reset brings a candidate back.
-  claim every method except [reset] {
-    every index, was_out in old @is_out {
-      if was_out { @is_out[index] }
-    }
-  }
+  claim every method { identical(@rules, old @rules) }
 
 pub fn Selector.new(count: Size, rules: Rules) -> Selector {
   claim result.in_charge == if count == 0 { Controller.fallback } else { :candidate(0) }
-  claim result.is_out.size == count and not result.is_out.has(true)
   claim result.stay == 0s and identical(result.rules, rules)
 
-  Selector {
-    rules,
-    in_charge: if count == 0 { :fallback } else { :candidate(0) },
-    stay: 0s,
-    is_out: List.filled(count, false),
-  }
+  Selector { rules, in_charge: if count == 0 { :fallback } else { :candidate(0) }, stay: 0s }
 }
 
 // Lets time pass, rules out the candidates that are over the limit, and hands over if that's due.
@@ -58,22 +39,24 @@ pub fn Selector.review(
   elapsed: Duration,
   scores: [F64],
   fallback_score: F64,
+  edit is_out: [Bool],
 ) -> Handover? {
-  require scores.size == @is_out.size
+  require scores.size == is_out.size
+  require if @in_charge is :candidate(index) { index < scores.size }
   proved require scores.all(score => score.is_finite())
 
   @stay += elapsed
   for index, score in scores {
-    if score > @rules.score_limit { @is_out[index] = true }
+    if score > @rules.score_limit { is_out[index] = true }
   }
 
   from = @in_charge
   (held_score, must_leave) = match from {
-    :candidate(index) => (scores[index], @is_out[index])
+    :candidate(index) => (scores[index], is_out[index])
     :fallback => (fallback_score, false)
   }
 
-  handover = match best_remaining(scores, @is_out) {
+  handover = match best_remaining(scores, is_out) {
     none if must_leave => Handover { from, to: :fallback, reason: :ruled_out }
     some(best) if must_leave => Handover { from, to: :candidate(best), reason: :ruled_out }
     some(best) if @rules.allow_switch(@stay, held_score, scores[best]) => Handover {
@@ -87,12 +70,6 @@ pub fn Selector.review(
   @in_charge = handover.to
   @stay = 0s
   handover
-}
-
-pub fn Selector.reset(edit self, index: Size) {
-  require index < @is_out.size
-
-  @is_out[index] = false
 }
 
 // Even with no margin, a tie leaves control where it is.

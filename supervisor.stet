@@ -11,7 +11,8 @@ must not panic
 
 import ./driving { Carryover, Command, Driver }
 import ./pi { Pi }
-import ./scoring { Scorecard, Trial, Yardstick }
+import ./scoreboard { Scoreboard }
+import ./scoring { Trial, Yardstick }
 import ./selection { Rules, Selector }
 import ./spells { Side, Spell }
 import ./tuning
@@ -68,17 +69,21 @@ pub type Supervisor {
   yardstick: Yardstick,
   trials: List<Trial>,
   fallback_trial: Trial,
-  cards: List<Scorecard>,
-  fallback_card: Scorecard,
+  board: Scoreboard,
   spell: Spell = Spell {},
   selector: Selector,
   driver: Driver,
 }
   claim @trials.size == @candidates.size
-  claim @cards.size == @candidates.size and @cards.size == @selector.is_out.size
+  claim @board.cards.size == @candidates.size and @board.cards.size == @board.is_out.size
   claim @selector.rules.score_limit >= 0.0 and @yardstick.limits.low < @yardstick.limits.high
   claim @period > 0s and @averaging_time > 0s
   claim if @driver.held_output is some(output) { output.is_finite() }
+
+  // Whoever is in charge exists, and isn't ruled out.
+  claim if @selector.in_charge is :candidate(index) {
+    index < @candidates.size and not @board.is_out[index]
+  }
 
   // Commands come from the gains of whoever is in charge, at the bank's period.
   claim match @selector.in_charge {
@@ -91,15 +96,15 @@ pub type Supervisor {
   claim @fallback_trial.controller.runs(@fallback, @period)
 
   // A candidate with the fallback's own gains never scores better than the fallback.
-  claim every index, card in @cards {
+  claim every index, card in @board.cards {
     if identical(@candidates[index], @fallback) {
-      identical(@trials[index], @fallback_trial) and card.is_no_better_than(@fallback_card)
+      identical(@trials[index], @fallback_trial) and card.is_no_better_than(@board.fallback_card)
     }
   }
 
   // No candidate that's still competing has a score over the limit.
-  claim every index, card in @cards {
-    @selector.is_out[index] or card.score <= @selector.rules.score_limit
+  claim every index, card in @board.cards {
+    @board.is_out[index] or card.score <= @selector.rules.score_limit
   }
 
   // Only a reset brings a candidate back.
@@ -115,9 +120,7 @@ pub type Supervisor {
   }
 
   claim every pub method except [observe, reset] {
-    identical(@cards, old @cards)
-      and identical(@fallback_card, old @fallback_card)
-      and identical(@selector, old @selector)
+    identical(@board, old @board) and identical(@selector, old @selector)
   }
 
   // Only a sample moves the targets that were worked backward.
@@ -215,8 +218,7 @@ pub fn Supervisor.new(
     },
     trials: candidates.map(gains => Trial(gains, period, start)),
     fallback_trial: Trial(fallback, period, start),
-    cards: List.filled(candidates.size, Scorecard()),
-    fallback_card: Scorecard(),
+    board: Scoreboard(candidates.size),
     selector: Selector(candidates.size, rules),
     driver: Driver.at_rest(candidates.first() else fallback, period, applied),
   }
@@ -291,9 +293,7 @@ pub fn Supervisor.observe(edit self, sample: Sample) -> Handover? fails ReadingE
 
   // A paused sample changes no mean and no score, and rules nobody out.
   claim if succeeds and @paused_at() is not none {
-    @ruled_out() == (old self).ruled_out()
-      and identical(@cards, old @cards)
-      and identical(@fallback_card, old @fallback_card)
+    identical(@board, old @board)
       and identical(@fallback_trial.mean_target, old @fallback_trial.mean_target)
       and every index, trial in old @trials {
         identical(@trials[index].mean_target, trial.mean_target)
@@ -397,28 +397,31 @@ pub fn Supervisor.observe(edit self, sample: Sample) -> Handover? fails ReadingE
   spell = @spell.after(sample.applied, @yardstick.limits, @period)
   is_paused = spell.pauses_scoring(@averaging_time)
   updates = List.filled_by(@trials.size, index => {
-    @trials[index].after(@cards[index], sample, @yardstick, is_paused)
+    @trials[index].after(@board.cards[index], sample, @yardstick, is_paused)
       else fail ReadingError.too_large
   })
 
-  (@fallback_trial, @fallback_card) =
-    @fallback_trial.after(@fallback_card, sample, @yardstick, is_paused) else fail :too_large
-  for index, update in updates { (@trials[index], @cards[index]) = update }
+  (@fallback_trial, @board.fallback_card) =
+    @fallback_trial.after(@board.fallback_card, sample, @yardstick, is_paused) else fail :too_large
+  for index, update in updates { (@trials[index], @board.cards[index]) = update }
   @spell = spell
-  prove every index, card in old @cards {
-    if identical(@candidates[index], @fallback) { @cards[index].is_no_better_than(@fallback_card) }
+  prove every index, card in old @board.cards {
+    if identical(@candidates[index], @fallback) {
+      @board.cards[index].is_no_better_than(@board.fallback_card)
+    }
   } by {
     scoring.stays_no_better(
       old @fallback_trial,
       card,
-      old @fallback_card,
+      old @board.fallback_card,
       sample,
       @yardstick,
       is_paused,
     )
   }
 
-  handover = @selector.review(@period, @cards.map(card => card.score), @fallback_card.score)
+  handover =
+    @selector.review(@period, @board.scores(), @board.fallback_card.score, edit @board.is_out)
   applied = @yardstick.limits.nearest(sample.applied)
   if handover is none {
     @driver.follow(applied)
@@ -442,20 +445,21 @@ pub fn Supervisor.reset(edit self, index: Int) fails NoSuchCandidate {
   }
 
   // It cuts that candidate's score to the limit, and touches no other candidate and no history.
-  claim every other, card in old @cards {
+  claim every other, card in old @board.cards {
     limit = @selector.rules.score_limit
-    @cards[other].has_history_of(card)
-      and @cards[other].score == if other == index { min(card.score, limit) } else { card.score }
+    @board.cards[other].has_history_of(card)
+      and @board.cards[other].score
+        == if other == index { min(card.score, limit) } else { card.score }
   }
 
   // If it lets a candidate back in, it cuts the fallback's score too.
-  claim @fallback_card.has_history_of(old @fallback_card)
+  claim @board.fallback_card.has_history_of(old @board.fallback_card)
   claim if succeeds and (old self).ruled_out()[index] {
     @fallback_score() == min((old self).fallback_score(), @selector.rules.score_limit)
   }
 
   // It gives nobody a margin over the fallback that they didn't already have.
-  claim every other in 0..@cards.size {
+  claim every other in 0..@board.cards.size {
     if @clearly_beats(:candidate(other), :fallback) {
       (old self).clearly_beats(:candidate(other), :fallback)
     }
@@ -464,11 +468,8 @@ pub fn Supervisor.reset(edit self, index: Int) fails NoSuchCandidate {
   // Resetting a candidate that isn't ruled out is harmless.
   claim if succeeds and not (old self).ruled_out()[index] { identical(self, old self) }
 
-  if not (0 <= index < @cards.size) { fail NoSuchCandidate { index } }
-  if not @selector.is_out[index] { return }
-  @selector.reset(index)
-  @cards[index].forgive(@selector.rules.score_limit)
-  @fallback_card.forgive(@selector.rules.score_limit)
+  if not (0 <= index < @board.cards.size) { fail NoSuchCandidate { index } }
+  @board.reset(index, @selector.rules.score_limit)
 }
 
 pub fn Supervisor.in_charge(self) -> Controller {
@@ -493,13 +494,13 @@ pub fn Supervisor.scores(self) -> List<F64> {
   claim result.size == @ruled_out().size
   claim every index, score in result { score.is_finite() and score == @score_of(:candidate(index)) }
 
-  @cards.map(card => card.score)
+  @board.scores()
 }
 
-pub fn Supervisor.fallback_score(self) -> F64 { @fallback_card.score }
+pub fn Supervisor.fallback_score(self) -> F64 { @board.fallback_card.score }
 
 // Whether each candidate is ruled out, in order.
-pub fn Supervisor.ruled_out(self) -> [Bool] { @selector.is_out }
+pub fn Supervisor.ruled_out(self) -> [Bool] { @board.is_out }
 
 fn gains_of(controller: Controller, candidates: [Gains], fallback: Gains) -> Gains {
   require if controller is :candidate(index) { index < candidates.size }
@@ -593,8 +594,8 @@ pub spec fn Supervisor.integral_gain_per_sample(self) -> F64 {
 
 spec fn Supervisor.score_of(self, controller: Controller) -> F64 {
   match controller {
-    :candidate(index) => @cards[index].score
-    :fallback => @fallback_card.score
+    :candidate(index) => @board.cards[index].score
+    :fallback => @board.fallback_card.score
   }
 }
 

@@ -6,8 +6,9 @@
 import ./pi { Gains, Pi }
 
 pub data Sample {
-  applied: F64,      // The output that was sent to the actuator.
-  measurement: F64,  // The reading that was taken just before that output was applied.
+  applied: F64,       // The output that was sent to the actuator.
+  measurement: F64,   // The reading that was taken just before that output was applied.
+  load: F64? = none,  // The load on the process, such as a heater's flow, if it was measured.
 }
 
 // The range of an actuator or a sensor. It includes both ends, and either may be infinite.

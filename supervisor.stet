@@ -9,6 +9,7 @@ pub module
 // A panic would leave the caller's process with no controller.
 must not panic
 
+import ./bands { Bands, Visit }
 import ./driving { Carryover, Command, Driver }
 import ./pi { Pi }
 import ./scoreboard { Scoreboard }
@@ -41,7 +42,8 @@ SetupError is Shown {
       :bad_setting(setting) => "{setting.name} has to be {setting.requirement}"
       :bad_gains(controller) => "{controller} needs finite gains of one sign, with integral action"
       :opposes_fallback(index) => "candidate {index} acts in the opposite direction to the fallback"
-      :bad_start => "the starting sample isn't finite, is too large, or is outside sensor_range"
+      :bad_start =>
+        "the starting sample isn't finite, is too large, is outside sensor_range, or needs a load"
     }
   }
 }
@@ -67,6 +69,8 @@ pub type Supervisor {
   averaging_time: Duration,
   sensor_range: Limits,
   yardstick: Yardstick,
+  bands: Bands,
+  visit: Visit,
   trials: List<Trial>,
   fallback_trial: Trial,
   board: Scoreboard,
@@ -74,6 +78,7 @@ pub type Supervisor {
   selector: Selector,
   driver: Driver,
 }
+  claim @visit.band <= @bands.boundaries.size
   claim @trials.size == @candidates.size
   claim @board.cards.size == @candidates.size and @board.cards.size == @board.is_out.size
   claim @selector.rules.score_limit >= 0.0 and @yardstick.limits.low < @yardstick.limits.high
@@ -141,11 +146,13 @@ pub type Supervisor {
       and @averaging_time == old @averaging_time
       and identical(@sensor_range, old @sensor_range)
       and identical(@yardstick, old @yardstick)
+      and identical(@bands, old @bands)
       and identical(@candidates, old @candidates)
       and identical(@fallback, old @fallback)
   }
 
 // The first candidate begins in charge. `start` is the latest sample, which is best taken at rest.
+// Its load picks the first band, so it needs one if there are boundaries.
 pub fn Supervisor.new(
   candidates: [Gains],
   fallback: Gains,
@@ -157,6 +164,11 @@ pub fn Supervisor.new(
     == (tuning.are_valid(settings)
       and start.applied.abs() <= 1e100
       and start.measurement.abs() <= 1e100
+      and (if start.load is some(load) {
+        load.abs() <= 1e100
+      } else {
+        settings.boundaries.is_empty()
+      })
       and settings.sensor_range.low <= start.measurement <= settings.sensor_range.high
       and are_usable(fallback, settings.period)
       and every gains in candidates {
@@ -197,6 +209,10 @@ pub fn Supervisor.new(
     fail :bad_start
   }
 
+  if start.load is none and not settings.boundaries.is_empty() { fail :bad_start }
+
+  bands = Bands { boundaries: settings.boundaries, deadband: settings.deadband }
+  visit = Visit { band: if start.load is some(load) { bands.holding(load) } else { 0 } }
   rules = Rules {
     minimum_stay: settings.minimum_stay,
     margin: settings.margin,
@@ -216,6 +232,8 @@ pub fn Supervisor.new(
       tolerance: settings.tolerance,
       limits: settings.output_limits,
     },
+    bands,
+    visit,
     trials: candidates.map(gains => Trial(gains, period, start)),
     fallback_trial: Trial(fallback, period, start),
     board: Scoreboard(candidates.size),
@@ -394,6 +412,7 @@ pub fn Supervisor.observe(edit self, sample: Sample) -> Handover? fails ReadingE
   if not @sensor_range.has(sample.measurement) { fail :out_of_range }
   if not is_small_enough(sample) { fail :too_large }
 
+  visit = @visit.after(sample.load, @bands)
   spell = @spell.after(sample.applied, @yardstick.limits, @period)
   is_paused = spell.pauses_scoring(@averaging_time)
   updates = List.filled_by(@trials.size, index => {
@@ -404,6 +423,7 @@ pub fn Supervisor.observe(edit self, sample: Sample) -> Handover? fails ReadingE
   (@fallback_trial, @board.fallback_card) =
     @fallback_trial.after(@board.fallback_card, sample, @yardstick, is_paused) else fail :too_large
   for index, update in updates { (@trials[index], @board.cards[index]) = update }
+  @visit = visit
   @spell = spell
   prove every index, card in old @board.cards {
     if identical(@candidates[index], @fallback) {
@@ -488,6 +508,12 @@ pub fn Supervisor.gains(self) -> Gains {
 // How long the present controller has been in charge: one period for each sample.
 pub fn Supervisor.stay(self) -> Duration { @selector.stay }
 
+// There's one more band than there are boundaries.
+pub fn Supervisor.band_count(self) -> Int { @bands.boundaries.size + 1 }
+
+// The present band. They're numbered from 0, lowest load first.
+pub fn Supervisor.band(self) -> Size { @visit.band }
+
 // Each candidate's score, in order. Zero is perfect, and 1 means an error about as large as the
 // target's movement and the tolerance together.
 pub fn Supervisor.scores(self) -> List<F64> {
@@ -532,7 +558,9 @@ fn share_left(period: Duration, time_constant: Duration) -> scoring.Share {
 }
 
 fn is_finite(sample: Sample) -> Bool {
-  sample.applied.is_finite() and sample.measurement.is_finite()
+  sample.applied.is_finite()
+    and sample.measurement.is_finite()
+    and (sample.load?.is_finite() else true)
 }
 
 // Scores square the distances between readings, which overflows from about 1e154. If a sample that
@@ -542,7 +570,9 @@ fn is_finite(sample: Sample) -> Bool {
 const largest_reading = 1e100
 
 fn is_small_enough(sample: Sample) -> Bool {
-  sample.applied.abs() <= largest_reading and sample.measurement.abs() <= largest_reading
+  sample.applied.abs() <= largest_reading
+    and sample.measurement.abs() <= largest_reading
+    and if sample.load is some(load) { load.abs() <= largest_reading } else { true }
 }
 
 // The claims above use these terms.

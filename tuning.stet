@@ -22,6 +22,10 @@ pub data Settings {
   score_limit: F64 = 1.5,
   // The measurements that the sensor can really give. Any other is refused.
   sensor_range: Limits = Limits { low: -F64.infinity(), high: F64.infinity() },
+  // The loads at which one band ends and the next begins, lowest first.
+  boundaries: List<F64> = [],
+  // How far past a boundary the load has to go to leave its band.
+  deadband: F64 = 0.0,
 }
 
 pub table Setting | requirement: Str {
@@ -34,6 +38,8 @@ pub table Setting | requirement: Str {
   margin          | "zero or more"
   score_limit     | "zero or more"
   sensor_range    | "a range whose low end is below its high end"
+  boundaries      | "a list of finite loads, strictly rising"
+  deadband        | "finite, and zero or more"
 }
 
 // Each test is of what's allowed, so that a NaN doesn't pass.
@@ -51,7 +57,17 @@ pub fn first_invalid(settings: Settings) -> Setting? {
   if not (settings.margin >= 0.0) { return :margin }
   if not (settings.score_limit >= 0.0) { return :score_limit }
   if not (settings.sensor_range.low < settings.sensor_range.high) { return :sensor_range }
+  if not are_finite_and_rising(settings.boundaries) { return :boundaries }
+  if not (0.0 <= settings.deadband < F64.infinity()) { return :deadband }
   none
+}
+
+fn are_finite_and_rising(loads: [F64]) -> Bool {
+  for index, load in loads {
+    if not (load.is_finite() and (index == 0 or loads[index - 1] < load)) { return false }
+  }
+
+  true
 }
 
 pub spec fn are_valid(settings: Settings) -> Bool {
@@ -65,4 +81,10 @@ pub spec fn are_valid(settings: Settings) -> Bool {
     and settings.margin >= 0.0
     and settings.score_limit >= 0.0
     and settings.sensor_range.low < settings.sensor_range.high
+    and every boundary in settings.boundaries { boundary.is_finite() }
+    and every i in 1..settings.boundaries.size {
+      settings.boundaries[i - 1] < settings.boundaries[i]
+    }
+    and settings.deadband.is_finite()
+    and settings.deadband >= 0.0
 }

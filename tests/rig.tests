@@ -19,6 +19,8 @@ pub const usual = Settings {
   minimum_stay: 30s,
 }
 
+pub const banded = Settings { ..usual, boundaries: [4.0, 8.0], deadband: 0.25 }
+
 pub data Rig {
   bank: Supervisor,
   water: Heater,

@@ -211,7 +211,12 @@ pub fn Supervisor.new(
 
   if start.load is none and not settings.boundaries.is_empty() { fail :bad_start }
 
-  bands = Bands { boundaries: settings.boundaries, deadband: settings.deadband }
+  bands = Bands {
+    boundaries: settings.boundaries,
+    deadband: settings.deadband,
+    settling_time: settings.settling_time else settings.averaging_time,
+  }
+
   visit = Visit { band: if start.load is some(load) { bands.holding(load) } else { 0 } }
   rules = Rules {
     minimum_stay: settings.minimum_stay,
@@ -285,7 +290,8 @@ pub fn Supervisor.command(edit self, target: F64, measurement: F64) -> F64 fails
 
 // Scores every controller on one period's sample, rules out the candidates that are over the limit,
 // and returns the handover if there was one. A sample that's refused changes nothing. The scores
-// stand still once the output has been at one limit for half the averaging time.
+// stand still once the output has been at one limit for half the averaging time, and for the
+// settling time after a change of band.
 pub fn Supervisor.observe(edit self, sample: Sample) -> Handover? fails ReadingError {
   spec rules = (old @selector).rules
   spec before = (old self).in_charge()
@@ -412,9 +418,9 @@ pub fn Supervisor.observe(edit self, sample: Sample) -> Handover? fails ReadingE
   if not @sensor_range.has(sample.measurement) { fail :out_of_range }
   if not is_small_enough(sample) { fail :too_large }
 
-  visit = @visit.after(sample.load, @bands)
+  visit = @visit.after(sample.load, @bands, @period)
   spell = @spell.after(sample.applied, @yardstick.limits, @period)
-  is_paused = spell.pauses_scoring(@averaging_time)
+  is_paused = spell.pauses_scoring(@averaging_time) or visit.pauses_scoring(@bands.settling_time)
   updates = List.filled_by(@trials.size, index => {
     @trials[index].after(@board.cards[index], sample, @yardstick, is_paused)
       else fail ReadingError.too_large

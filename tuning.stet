@@ -26,6 +26,8 @@ pub data Settings {
   boundaries: List<F64> = [],
   // How far past a boundary the load has to go to leave its band.
   deadband: F64 = 0.0,
+  // How long scoring pauses after a change of band. If it's none, it's the averaging time.
+  settling_time: Duration? = none,
 }
 
 pub table Setting | requirement: Str {
@@ -40,6 +42,7 @@ pub table Setting | requirement: Str {
   sensor_range    | "a range whose low end is below its high end"
   boundaries      | "a list of finite loads, strictly rising"
   deadband        | "finite, and zero or more"
+  settling_time   | "zero or more"
 }
 
 // Each test is of what's allowed, so that a NaN doesn't pass.
@@ -59,6 +62,7 @@ pub fn first_invalid(settings: Settings) -> Setting? {
   if not (settings.sensor_range.low < settings.sensor_range.high) { return :sensor_range }
   if not are_finite_and_rising(settings.boundaries) { return :boundaries }
   if not (0.0 <= settings.deadband < F64.infinity()) { return :deadband }
+  if settings.settling_time is some(time) and time < 0s { return :settling_time }
   none
 }
 
@@ -87,4 +91,5 @@ pub spec fn are_valid(settings: Settings) -> Bool {
     }
     and settings.deadband.is_finite()
     and settings.deadband >= 0.0
+    and (settings.settling_time else settings.averaging_time) >= 0s
 }

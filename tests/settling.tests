@@ -1,0 +1,67 @@
+// Changes band, and checks which samples are paused while the process settles.
+import supervisor { Sample, Settings, Supervisor }
+import ./rig { banded, candidates, cautious }
+
+fn at(load: F64?, applied: F64 = 70.0) -> Sample { Sample { applied, measurement: 45.0, load } }
+
+fn new_bank(settings: Settings = banded) -> Supervisor {
+  Supervisor(candidates, cautious, settings, at(12.0, applied: 60.0))
+}
+
+// Gives the bank a sample, and returns whether that moved the fallback's score.
+fn is_scored(edit bank: Supervisor, sample: Sample) -> Bool {
+  before = copy bank
+  _ = bank.observe(sample)
+  bank.fallback_score() != before.fallback_score()
+}
+
+test "the settling time has to be zero or more" {
+  expect new_bank(Settings { ..banded, settling_time: each(-1s, -1us) }) fails :bad_setting(
+    :settling_time
+  )
+}
+
+test "samples are paused until the earlier ones since the change add up to the settling time" {
+  (settling_time, count) = each((0s, 0), (1us, 1), (1s, 2), (1s + 1us, 3))
+  var bank = new_bank(Settings { ..banded, period: 500ms, settling_time })
+  for earlier in 0..5 { expect is_scored(edit bank, at(6.0)) == (earlier >= count) }
+}
+
+test "by default the settling time is the averaging time" {
+  seconds = each(3, 7)
+  var bank = new_bank(Settings { ..banded, averaging_time: 1s * seconds })
+  for earlier in 0..9 { expect is_scored(edit bank, at(6.0)) == (earlier >= seconds) }
+}
+
+test "the start isn't a change, and each change begins the count again" {
+  var bank = new_bank(Settings { ..banded, settling_time: 2s })
+  loads: List<F64?> = [12.0, 6.0, 2.0, none, 4.1, 12.0, 9.0, none]
+  expect loads.map(load => is_scored(edit bank, at(load)))
+    == [true, false, false, false, true, false, false, true]
+}
+
+test "a load that keeps changing band within the settling time is never scored" {
+  var bank = new_bank()
+  for second in 0..1200 {
+    expect not is_scored(edit bank, at(if second % 240 < 120 { 6.0 } else { 12.0 }))
+  }
+}
+
+test "commands, refused calls and resets neither count toward settling nor begin it again" {
+  var bank = new_bank(Settings { ..banded, settling_time: 3s })
+  for earlier in 0..5 {
+    expect is_scored(edit bank, at(6.0)) == (earlier >= 3)
+    bank.reset(0)
+    _ = bank.command(45.0, 45.0)
+    for load in [6.0, 2.0] {
+      expect bank.observe(at(load, applied: 1e200)) fails :too_large
+    }
+  }
+}
+
+test "a pause for settling doesn't protect a candidate at a limit, as a spell's does" {
+  var bank = new_bank(Settings { ..banded, settling_time: 1s })
+  expect not is_scored(edit bank, at(6.0, applied: 0.0))
+  _ = bank.observe(Sample { applied: 0.0, measurement: 850.0 })
+  expect bank.ruled_out() == [true, true, true]
+}

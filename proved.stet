@@ -130,17 +130,15 @@ pub fn run_period(edit bank: Supervisor, target: F64, measurement: F64) -> Bool 
   bank.observe(Sample { applied, measurement }) is not none
 }
 
-// Once scoring is paused, staying at that limit rules nobody out, however long it lasts and
-// whatever else is called.
+// Once a spell has paused the scoring, staying at that limit rules nobody out in any band, however
+// long it lasts, wherever the load goes and whatever else is called.
 pub fn stay_at_limit(edit bank: Supervisor, calls: [Call]) {
   proved require bank.paused_at() is not none
   proved require every call in calls {
     if call is :observe(sample) { bank.side_reached_by(sample.applied) == bank.paused_at() }
   }
 
-  claim every index, is_out in bank.ruled_out() {
-    if is_out { (old bank).ruled_out()[index] }
-  }
+  claim bank.has_nobody_out_since(old bank)
 
   for call in calls {
     invariant bank.paused_at() == (old bank).paused_at()

@@ -1,4 +1,4 @@
-// Keeps what has been learned about the controllers: their scores, and who is ruled out.
+// Keeps what one band has learned about the controllers: their scores, and who is ruled out.
 import ./scoring { Scorecard }
 
 // The lists have an item for each candidate, in order.

@@ -35,6 +35,7 @@ pub type SetupError =
 
 pub type ReadingError = not_finite | too_large | out_of_range
 pub data NoSuchCandidate { index: Int }
+pub data NoSuchBand { band: Int }
 
 SetupError is Shown {
   fn text(self) -> Text {
@@ -62,6 +63,10 @@ NoSuchCandidate is Shown {
   fn text(self) -> Text { "there's no candidate {@index}" }
 }
 
+NoSuchBand is Shown {
+  fn text(self) -> Text { "there's no band {@band}" }
+}
+
 pub type Supervisor {
   candidates: List<Gains>,
   fallback: Gains,
@@ -73,21 +78,23 @@ pub type Supervisor {
   visit: Visit,
   trials: List<Trial>,
   fallback_trial: Trial,
-  board: Scoreboard,
+  boards: List<Scoreboard>,  // One for each band. The bands share everything else.
   spell: Spell = Spell {},
   selector: Selector,
   driver: Driver,
 }
-  claim @visit.band <= @bands.boundaries.size
+  claim @boards.size == @bands.boundaries.size + 1 and @visit.band < @boards.size
   claim @trials.size == @candidates.size
-  claim @board.cards.size == @candidates.size and @board.cards.size == @board.is_out.size
+  claim every board in @boards {
+    board.cards.size == @candidates.size and board.is_out.size == @candidates.size
+  }
   claim @selector.rules.score_limit >= 0.0 and @yardstick.limits.low < @yardstick.limits.high
   claim @period > 0s and @averaging_time > 0s
   claim if @driver.held_output is some(output) { output.is_finite() }
 
-  // Whoever is in charge exists, and isn't ruled out.
+  // Whoever is in charge exists, and isn't ruled out in the present band.
   claim if @selector.in_charge is :candidate(index) {
-    index < @candidates.size and not @board.is_out[index]
+    index < @candidates.size and not @boards[@visit.band].is_out[index]
   }
 
   // Commands come from the gains of whoever is in charge, at the bank's period.
@@ -100,22 +107,30 @@ pub type Supervisor {
   claim every index, trial in @trials { trial.controller.runs(@candidates[index], @period) }
   claim @fallback_trial.controller.runs(@fallback, @period)
 
-  // A candidate with the fallback's own gains never scores better than the fallback.
-  claim every index, card in @board.cards {
-    if identical(@candidates[index], @fallback) {
-      identical(@trials[index], @fallback_trial) and card.is_no_better_than(@board.fallback_card)
+  // A candidate with the fallback's own gains never scores better than the fallback, in any band.
+  claim every index, trial in @trials {
+    if identical(@candidates[index], @fallback) { identical(trial, @fallback_trial) }
+  }
+
+  claim every board in @boards {
+    every index, card in board.cards {
+      if identical(@candidates[index], @fallback) { card.is_no_better_than(board.fallback_card) }
     }
   }
 
-  // No candidate that's still competing has a score over the limit.
-  claim every index, card in @board.cards {
-    @board.is_out[index] or card.score <= @selector.rules.score_limit
+  // No candidate that's still competing in a band has a score over the limit there.
+  claim every board in @boards {
+    every index, card in board.cards {
+      board.is_out[index] or card.score <= @selector.rules.score_limit
+    }
   }
 
   // Only a reset brings a candidate back.
   claim every pub method except [reset] {
-    every index, was_out in (old self).ruled_out() {
-      if was_out { @ruled_out()[index] }
+    every band, board in old @boards {
+      every index, was_out in board.is_out {
+        if was_out { @boards[band].is_out[index] }
+      }
     }
   }
 
@@ -125,7 +140,7 @@ pub type Supervisor {
   }
 
   claim every pub method except [observe, reset] {
-    identical(@board, old @board) and identical(@selector, old @selector)
+    identical(@boards, old @boards) and identical(@selector, old @selector)
   }
 
   // Only a sample moves the targets that were worked backward.
@@ -241,7 +256,7 @@ pub fn Supervisor.new(
     visit,
     trials: candidates.map(gains => Trial(gains, period, start)),
     fallback_trial: Trial(fallback, period, start),
-    board: Scoreboard(candidates.size),
+    boards: List.filled(settings.boundaries.size + 1, Scoreboard(candidates.size)),
     selector: Selector(candidates.size, rules),
     driver: Driver.at_rest(candidates.first() else fallback, period, applied),
   }
@@ -288,10 +303,10 @@ pub fn Supervisor.command(edit self, target: F64, measurement: F64) -> F64 fails
   @driver.command(target - measurement, @yardstick.limits) else fail :too_large
 }
 
-// Scores every controller on one period's sample, rules out the candidates that are over the limit,
-// and returns the handover if there was one. A sample that's refused changes nothing. The scores
-// stand still once the output has been at one limit for half the averaging time, and for the
-// settling time after a change of band.
+// Follows the load to its band, scores every controller there on one period's sample, rules out the
+// candidates that are over the limit, and returns the handover if there was one. A sample that's
+// refused changes nothing. The scores stand still once the output has been at one limit for half
+// the averaging time, and for the settling time after a change of band.
 pub fn Supervisor.observe(edit self, sample: Sample) -> Handover? fails ReadingError {
   spec rules = (old @selector).rules
   spec before = (old self).in_charge()
@@ -303,7 +318,7 @@ pub fn Supervisor.observe(edit self, sample: Sample) -> Handover? fails ReadingE
 
   // A candidate is ruled out for a score over the limit, and for nothing else.
   claim if succeeds {
-    every index, was_out in (old self).ruled_out() {
+    every index, was_out in (old @boards)[@band()].is_out {
       @ruled_out()[index] == (was_out or @score_of(:candidate(index)) > rules.score_limit)
     }
   }
@@ -317,7 +332,7 @@ pub fn Supervisor.observe(edit self, sample: Sample) -> Handover? fails ReadingE
 
   // A paused sample changes no mean and no score, and rules nobody out.
   claim if succeeds and @paused_at() is not none {
-    identical(@board, old @board)
+    identical(@boards, old @boards)
       and identical(@fallback_trial.mean_target, old @fallback_trial.mean_target)
       and every index, trial in old @trials {
         identical(@trials[index].mean_target, trial.mean_target)
@@ -421,33 +436,33 @@ pub fn Supervisor.observe(edit self, sample: Sample) -> Handover? fails ReadingE
   visit = @visit.after(sample.load, @bands, @period)
   spell = @spell.after(sample.applied, @yardstick.limits, @period)
   is_paused = spell.pauses_scoring(@averaging_time) or visit.pauses_scoring(@bands.settling_time)
+  edit board = @boards[visit.band]
   updates = List.filled_by(@trials.size, index => {
-    @trials[index].after(@board.cards[index], sample, @yardstick, is_paused)
+    @trials[index].after(board.cards[index], sample, @yardstick, is_paused)
       else fail ReadingError.too_large
   })
 
-  (@fallback_trial, @board.fallback_card) =
-    @fallback_trial.after(@board.fallback_card, sample, @yardstick, is_paused) else fail :too_large
-  for index, update in updates { (@trials[index], @board.cards[index]) = update }
+  (@fallback_trial, board.fallback_card) =
+    @fallback_trial.after(board.fallback_card, sample, @yardstick, is_paused) else fail :too_large
+  for index, update in updates { (@trials[index], board.cards[index]) = update }
   @visit = visit
   @spell = spell
-  prove every index, card in old @board.cards {
+  prove every index, card in (old @boards)[visit.band].cards {
     if identical(@candidates[index], @fallback) {
-      @board.cards[index].is_no_better_than(@board.fallback_card)
+      board.cards[index].is_no_better_than(board.fallback_card)
     }
   } by {
     scoring.stays_no_better(
       old @fallback_trial,
       card,
-      old @board.fallback_card,
+      (old @boards)[visit.band].fallback_card,
       sample,
       @yardstick,
       is_paused,
     )
   }
 
-  handover =
-    @selector.review(@period, @board.scores(), @board.fallback_card.score, edit @board.is_out)
+  handover = @selector.review(@period, board.scores(), board.fallback_card.score, edit board.is_out)
   applied = @yardstick.limits.nearest(sample.applied)
   if handover is none {
     @driver.follow(applied)
@@ -471,21 +486,21 @@ pub fn Supervisor.reset(edit self, index: Int) fails NoSuchCandidate {
   }
 
   // It cuts that candidate's score to the limit, and touches no other candidate and no history.
-  claim every other, card in old @board.cards {
+  claim every other, card in (old @boards)[@visit.band].cards {
     limit = @selector.rules.score_limit
-    @board.cards[other].has_history_of(card)
-      and @board.cards[other].score
+    @boards[@visit.band].cards[other].has_history_of(card)
+      and @boards[@visit.band].cards[other].score
         == if other == index { min(card.score, limit) } else { card.score }
   }
 
   // If it lets a candidate back in, it cuts the fallback's score too.
-  claim @board.fallback_card.has_history_of(old @board.fallback_card)
+  claim @boards[@visit.band].fallback_card.has_history_of((old @boards)[@visit.band].fallback_card)
   claim if succeeds and (old self).ruled_out()[index] {
     @fallback_score() == min((old self).fallback_score(), @selector.rules.score_limit)
   }
 
   // It gives nobody a margin over the fallback that they didn't already have.
-  claim every other in 0..@board.cards.size {
+  claim every other in 0..@boards[@visit.band].cards.size {
     if @clearly_beats(:candidate(other), :fallback) {
       (old self).clearly_beats(:candidate(other), :fallback)
     }
@@ -494,8 +509,8 @@ pub fn Supervisor.reset(edit self, index: Int) fails NoSuchCandidate {
   // Resetting a candidate that isn't ruled out is harmless.
   claim if succeeds and not (old self).ruled_out()[index] { identical(self, old self) }
 
-  if not (0 <= index < @board.cards.size) { fail NoSuchCandidate { index } }
-  @board.reset(index, @selector.rules.score_limit)
+  if not (0 <= index < @candidates.size) { fail NoSuchCandidate { index } }
+  @boards[@visit.band].reset(index, @selector.rules.score_limit)
 }
 
 pub fn Supervisor.in_charge(self) -> Controller {
@@ -515,24 +530,41 @@ pub fn Supervisor.gains(self) -> Gains {
 pub fn Supervisor.stay(self) -> Duration { @selector.stay }
 
 // There's one more band than there are boundaries.
-pub fn Supervisor.band_count(self) -> Int { @bands.boundaries.size + 1 }
+pub fn Supervisor.band_count(self) -> Size { @boards.size }
 
 // The present band. They're numbered from 0, lowest load first.
 pub fn Supervisor.band(self) -> Size { @visit.band }
 
-// Each candidate's score, in order. Zero is perfect, and 1 means an error about as large as the
-// target's movement and the tolerance together.
+// Each candidate's score in the present band, in order. Zero is perfect, and 1 means an error about
+// as large as the target's movement and the tolerance together.
 pub fn Supervisor.scores(self) -> List<F64> {
   claim result.size == @ruled_out().size
   claim every index, score in result { score.is_finite() and score == @score_of(:candidate(index)) }
 
-  @board.scores()
+  @boards[@visit.band].scores()
 }
 
-pub fn Supervisor.fallback_score(self) -> F64 { @board.fallback_card.score }
+pub fn Supervisor.fallback_score(self) -> F64 { @boards[@visit.band].fallback_card.score }
 
-// Whether each candidate is ruled out, in order.
-pub fn Supervisor.ruled_out(self) -> [Bool] { @board.is_out }
+// Whether each candidate is ruled out in the present band, in order.
+pub fn Supervisor.ruled_out(self) -> [Bool] { @boards[@visit.band].is_out }
+
+pub fn Supervisor.scores_in(self, band: Int) -> List<F64> fails NoSuchBand {
+  @boards[@checked_band(band)].scores()
+}
+
+pub fn Supervisor.fallback_score_in(self, band: Int) -> F64 fails NoSuchBand {
+  @boards[@checked_band(band)].fallback_card.score
+}
+
+pub fn Supervisor.ruled_out_in(self, band: Int) -> [Bool] fails NoSuchBand {
+  @boards[@checked_band(band)].is_out
+}
+
+fn Supervisor.checked_band(self, band: Int) -> Size fails NoSuchBand {
+  if not (0 <= band < @boards.size) { fail NoSuchBand { band } }
+  band
+}
 
 fn gains_of(controller: Controller, candidates: [Gains], fallback: Gains) -> Gains {
   require if controller is :candidate(index) { index < candidates.size }
@@ -609,9 +641,20 @@ internal spec fn Supervisor.side_reached_by(self, output: F64) -> Side? {
   if output >= @output_limits().high { :high } else { none }
 }
 
-// The limit at which the latest sample was paused, or none if it wasn't.
+// The limit at which a spell paused the latest sample, or none if it didn't.
 internal spec fn Supervisor.paused_at(self) -> Side? {
   if @spell.age >= @averaging_time - @spell.age { @spell.side } else { none }
+}
+
+// Whether everyone who is ruled out in a band was already out there.
+internal spec fn Supervisor.has_nobody_out_since(self, earlier: Supervisor) -> Bool {
+  @boards.size == earlier.boards.size
+    and @candidates.size == earlier.candidates.size
+    and every band, board in @boards {
+      every index, is_out in board.is_out {
+        if is_out { earlier.boards[band].is_out[index] }
+      }
+    }
 }
 
 // The output that commands repeat while a controller is taking over.
@@ -630,8 +673,8 @@ pub spec fn Supervisor.integral_gain_per_sample(self) -> F64 {
 
 spec fn Supervisor.score_of(self, controller: Controller) -> F64 {
   match controller {
-    :candidate(index) => @board.cards[index].score
-    :fallback => @board.fallback_card.score
+    :candidate(index) => @boards[@visit.band].cards[index].score
+    :fallback => @boards[@visit.band].fallback_card.score
   }
 }
 

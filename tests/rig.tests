@@ -21,6 +21,10 @@ pub const usual = Settings {
 
 pub const banded = Settings { ..usual, boundaries: [4.0, 8.0], deadband: 0.25 }
 
+pub fn rounded(scores: [F64], places: Int) -> Text {
+  scores.map(score => score.to_fixed(places)).join(" ")
+}
+
 pub data Rig {
   bank: Supervisor,
   water: Heater,

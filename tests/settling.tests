@@ -1,6 +1,6 @@
 // Changes band, and checks which samples are paused while the process settles.
-import supervisor { Sample, Settings, Supervisor }
-import ./rig { banded, candidates, cautious }
+import supervisor { Handover, Sample, Settings, Supervisor }
+import ./rig { banded, candidates, cautious, rounded }
 
 fn at(load: F64?, applied: F64 = 70.0) -> Sample { Sample { applied, measurement: 45.0, load } }
 
@@ -8,11 +8,12 @@ fn new_bank(settings: Settings = banded) -> Supervisor {
   Supervisor(candidates, cautious, settings, at(12.0, applied: 60.0))
 }
 
-// Gives the bank a sample, and returns whether that moved the fallback's score.
+// Gives the bank a sample, and returns whether that moved the fallback's score in the sample's
+// band.
 fn is_scored(edit bank: Supervisor, sample: Sample) -> Bool {
   before = copy bank
   _ = bank.observe(sample)
-  bank.fallback_score() != before.fallback_score()
+  bank.fallback_score() != before.fallback_score_in(bank.band())
 }
 
 test "the settling time has to be zero or more" {
@@ -64,4 +65,44 @@ test "a pause for settling doesn't protect a candidate at a limit, as a spell's 
   expect not is_scored(edit bank, at(6.0, applied: 0.0))
   _ = bank.observe(Sample { applied: 0.0, measurement: 850.0 })
   expect bank.ruled_out() == [true, true, true]
+}
+
+fn repeat(edit bank: Supervisor, sample: Sample, times: Int) -> List<Handover> {
+  List.filled(times, sample).filter_map(next => bank.observe(next))
+}
+
+test "a band's scores don't fade while it's left, and decide who is in charge on its return" {
+  var bank = new_bank()
+  expect repeat(edit bank, at(12.0), times: 10) == []
+  left = bank.scores()
+  expect rounded(left, 4) == "0.9846 0.7535 0.4040"
+
+  expect repeat(edit bank, at(6.0), times: 120) == []
+  expect bank.scores_in(1) == [0.0, 0.0, 0.0]
+  expect bank.observe(at(6.0)) is none
+  expect bank.scores()[0].to_fixed(4) == "0.0022"
+
+  expect bank.observe(at(12.0))
+    == Handover { from: :candidate(0), to: :candidate(2), reason: :outperformed }
+  expect bank.scores() == left
+}
+
+test "the targets and their recent means carry on into a new band" {
+  (settling_time, paused, score) = each((0s, 0, "0.6280"), (2.5s, 3, "0.5683"))
+  var bank = new_bank(Settings { ..banded, settling_time })
+  _ = repeat(edit bank, at(12.0), times: 10)
+  _ = repeat(edit bank, at(6.0), times: paused)
+  expect bank.scores_in(1) == [0.0, 0.0, 0.0]
+  _ = bank.observe(at(6.0))
+  expect bank.scores()[0].to_fixed(4) == score
+}
+
+test "a spell carries on into a new band" {
+  var bank = new_bank()
+  _ = repeat(edit bank, at(12.0, applied: 100.0), times: 30)
+  _ = repeat(edit bank, at(6.0, applied: 100.0), times: 600)
+  expect bank.scores_in(1) == [0.0, 0.0, 0.0]
+  expect bank.scores_in(2)[0].to_fixed(4) == "1.1268"
+  _ = bank.observe(at(6.0, applied: 0.0))
+  expect bank.scores_in(1)[0].to_fixed(4) == "0.9165"
 }

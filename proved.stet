@@ -2,7 +2,7 @@
 import ./driving { Carryover }
 import ./supervisor { Limits, Sample, Supervisor }
 
-pub type Call = command(F64, F64) | observe(Sample) | reset(Int)
+pub type Call = command(F64, F64) | observe(Sample) | reset(Int) | reset_in(Int, Int)
 
 // A handover doesn't bump the output, whatever the caller, the target and the measurement do next.
 // This returns a command that follows the handover and some other calls. It returns none if the
@@ -36,6 +36,7 @@ fn make_call(edit bank: Supervisor, call: Call) {
     :command(target, measurement) => _ = bank.command(target, measurement)
     :observe(sample) => _ = bank.observe(sample)
     :reset(index) => bank.reset(index)
+    :reset_in(band, index) => bank.reset_in(band, index)
   }
 }
 

@@ -126,7 +126,7 @@ pub type Supervisor {
   }
 
   // Only a reset brings a candidate back.
-  claim every pub method except [reset] {
+  claim every pub method except [reset, reset_in] {
     every band, board in old @boards {
       every index, was_out in board.is_out {
         if was_out { @boards[band].is_out[index] }
@@ -139,7 +139,7 @@ pub type Supervisor {
     @in_charge() == (old self).in_charge() and @stay() == (old self).stay()
   }
 
-  claim every pub method except [observe, reset] {
+  claim every pub method except [observe, reset, reset_in] {
     identical(@boards, old @boards) and identical(@selector, old @selector)
   }
 
@@ -474,43 +474,32 @@ pub fn Supervisor.observe(edit self, sample: Sample) -> Handover? fails ReadingE
   handover
 }
 
-// Lets a ruled-out candidate compete again. It keeps its score, up to the limit. The fallback's is
-// cut to the limit too, or the reset alone would pass for an improvement on it. The next scored
-// sample rules the candidate out again if it's still tracking too badly.
+// Lets a ruled-out candidate compete again in the present band. It keeps its score, up to the
+// limit. The fallback's is cut to the limit too, or the reset alone would pass for an improvement
+// on it. The next scored sample rules the candidate out again if it's still tracking too badly.
 pub fn Supervisor.reset(edit self, index: Int) fails NoSuchCandidate {
   claim succeeds == (0 <= index < @ruled_out().size)
   claim if fails { identical(self, old self) }
-  claim @in_charge() == (old self).in_charge() and @stay() == (old self).stay()
-  claim every other, was_out in (old self).ruled_out() {
-    @ruled_out()[other] == (was_out and other != index)
-  }
-
-  // It cuts that candidate's score to the limit, and touches no other candidate and no history.
-  claim every other, card in (old @boards)[@visit.band].cards {
-    limit = @selector.rules.score_limit
-    @boards[@visit.band].cards[other].has_history_of(card)
-      and @boards[@visit.band].cards[other].score
-        == if other == index { min(card.score, limit) } else { card.score }
-  }
-
-  // If it lets a candidate back in, it cuts the fallback's score too.
-  claim @boards[@visit.band].fallback_card.has_history_of((old @boards)[@visit.band].fallback_card)
-  claim if succeeds and (old self).ruled_out()[index] {
-    @fallback_score() == min((old self).fallback_score(), @selector.rules.score_limit)
-  }
-
-  // It gives nobody a margin over the fallback that they didn't already have.
-  claim every other in 0..@boards[@visit.band].cards.size {
-    if @clearly_beats(:candidate(other), :fallback) {
-      (old self).clearly_beats(:candidate(other), :fallback)
-    }
-  }
+  claim if succeeds { @is_reset_of(old self, @band(), index) }
 
   // Resetting a candidate that isn't ruled out is harmless.
   claim if succeeds and not (old self).ruled_out()[index] { identical(self, old self) }
 
   if not (0 <= index < @candidates.size) { fail NoSuchCandidate { index } }
   @boards[@visit.band].reset(index, @selector.rules.score_limit)
+}
+
+// Does what `reset` does, in any one band.
+pub fn Supervisor.reset_in(edit self, band: Int, index: Int) fails NoSuchBand | NoSuchCandidate {
+  claim succeeds == (0 <= band < @band_count() and 0 <= index < @ruled_out().size)
+  claim if not (0 <= band < @band_count()) { fails NoSuchBand }
+  claim if fails { identical(self, old self) }
+  claim if succeeds { @is_reset_of(old self, band, index) }
+  claim if succeeds and not (old @boards)[band].is_out[index] { identical(self, old self) }
+
+  edit board = @boards[@checked_band(band)]
+  if not (0 <= index < @candidates.size) { fail NoSuchCandidate { index } }
+  board.reset(index, @selector.rules.score_limit)
 }
 
 pub fn Supervisor.in_charge(self) -> Controller {
@@ -683,6 +672,47 @@ spec fn Supervisor.is_out(self, controller: Controller) -> Bool {
 }
 
 spec fn Supervisor.clearly_beats(self, rival: Controller, holder: Controller) -> Bool {
-  @score_of(rival) < @score_of(holder)
-    and @score_of(rival) <= @score_of(holder) - @selector.rules.margin
+  @is_clearly_lower(@score_of(rival), @score_of(holder))
+}
+
+spec fn Supervisor.is_clearly_lower(self, score: F64, other: F64) -> Bool {
+  score < other and score <= other - @selector.rules.margin
+}
+
+// Whether these are the scoreboards that resetting one candidate in one band should leave.
+spec fn Supervisor.is_reset_of(self, earlier: Supervisor, band: Int, index: Int) -> Bool {
+  require 0 <= band < @boards.size, @boards.size == earlier.boards.size
+  require 0 <= index < @candidates.size, @candidates.size == earlier.candidates.size
+
+  (before, after) = (earlier.boards[band], @boards[band])
+  limit = @selector.rules.score_limit
+
+  // It lets that candidate in and cuts its score, and touches no other candidate and no history.
+  changes_one_candidate = every other, card in before.cards {
+    after.is_out[other] == (before.is_out[other] and other != index)
+      and after.cards[other].has_history_of(card)
+      and after.cards[other].score
+        == if other == index { min(card.score, limit) } else { card.score }
+  }
+
+  // If it lets a candidate back in, it cuts the fallback's score too.
+  cuts_fallback = after.fallback_card.has_history_of(before.fallback_card)
+    and if before.is_out[index] {
+      after.fallback_card.score == min(before.fallback_card.score, limit)
+    }
+
+  // It gives nobody a margin over the fallback that they didn't already have.
+  gives_no_margin = every other, card in before.cards {
+    if @is_clearly_lower(after.cards[other].score, after.fallback_card.score) {
+      @is_clearly_lower(card.score, before.fallback_card.score)
+    }
+  }
+
+  changes_one_candidate and cuts_fallback and gives_no_margin and @has_other_bands_of(earlier, band)
+}
+
+// Whether every band but this one has the same means, scores and ruled-out candidates as before.
+spec fn Supervisor.has_other_bands_of(self, earlier: Supervisor, band: Int) -> Bool {
+  @boards.size == earlier.boards.size
+    and every other, board in earlier.boards { other == band or identical(@boards[other], board) }
 }

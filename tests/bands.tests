@@ -1,5 +1,5 @@
 // Moves between bands, and checks what each one keeps.
-import supervisor { Handover, NoSuchBand, Sample, Settings, Supervisor }
+import supervisor { Handover, NoSuchBand, NoSuchCandidate, Sample, Settings, Supervisor }
 import ./rig { banded, candidates, cautious, rounded }
 
 const nobody = [false, false, false]
@@ -62,3 +62,36 @@ test "only a band that exists can be read" {
 }
 
 expect after_spike().scores_in(3) fails NoSuchBand { band: 3 }
+
+test "a reset is of the present band, unless it names another" {
+  var bank = after_spike()
+  _ = bank.observe(rest_at(6.0))
+  before = copy bank
+  bank.reset(1)
+  expect bank == before
+
+  bank.reset_in(2, 1)
+  expect bank.ruled_out_in(2) == [true, false, true]
+  expect rounded(bank.scores_in(2), 2) == "36.59 1.50 36.59" and bank.fallback_score_in(2) == 1.5
+  expect bank.band() == 1 and bank.in_charge() == :fallback
+}
+
+test "a candidate that's out in two bands is only let back into the one that's reset" {
+  var bank = after_spike(Settings { ..banded, settling_time: 0s })
+  _ = bank.observe(Sample { applied: 0.0, measurement: 850.0, load: 6.0 })
+  before = copy bank
+  (named, other) = each((1, 2), (2, 1))
+  bank.reset_in(named, 0)
+  expect bank.ruled_out_in(named) == [false, true, true] and bank.ruled_out_in(other) == everybody
+  expect bank.scores_in(other) == before.scores_in(other)
+  expect bank.fallback_score_in(other) == before.fallback_score_in(other)
+}
+
+test "a band that doesn't exist comes before a candidate that doesn't" {
+  var bank = after_spike()
+  expect bank.reset_in(-1, 7) fails NoSuchBand { band: -1 }
+  expect bank.reset_in(3, 0) fails NoSuchBand { band: 3 }
+  expect bank.reset_in(0, 7) fails NoSuchCandidate { index: 7 }
+  expect bank.reset_in(2, -1) fails NoSuchCandidate { index: -1 }
+  expect bank == after_spike()
+}

@@ -1,6 +1,6 @@
 // Moves between bands, and checks what each one keeps.
 import supervisor { Handover, NoSuchBand, NoSuchCandidate, Sample, Settings, Supervisor }
-import ./rig { banded, candidates, cautious, rounded }
+import ./rig { Rig, banded, candidates, cautious, rounded, usual }
 
 const nobody = [false, false, false]
 const everybody = [true, true, true]
@@ -94,4 +94,57 @@ test "a band that doesn't exist comes before a candidate that doesn't" {
   expect bank.reset_in(0, 7) fails NoSuchCandidate { index: 7 }
   expect bank.reset_in(2, -1) fails NoSuchCandidate { index: -1 }
   expect bank == after_spike()
+}
+
+// The flow alternates between 12 and 2 every half hour. This returns the total error.
+fn run_until(edit plant: Rig, end: Int) -> F64 {
+  var total_error = 0.0
+  while plant.second < end {
+    plant.flow = if plant.second % 3600 < 1800 { 12.0 } else { 2.0 }
+    target = if plant.second % 600 < 300 { 50.0 } else { 45.0 }
+    total_error += (target - plant.water.temperature).abs()
+    plant.run(target, seconds: 1)
+  }
+
+  total_error
+}
+
+test "a heater whose flow keeps dropping gets the candidate that suits each flow" {
+  var plant = Rig(candidates, 12.0, banded)
+  expect (run_until(edit plant, 14400) / 14400.0).to_fixed(2) == "0.72"
+  expect plant.bank.ruled_out_in(0) == [false, true, true]
+  expect plant.bank.ruled_out_in(1) == nobody and plant.bank.ruled_out_in(2) == nobody
+
+  won = Handover { from: :candidate(0), to: :candidate(2), reason: :outperformed }
+  lost = Handover { from: :candidate(2), to: :candidate(0), reason: :ruled_out }
+  expect plant.handovers == [
+    (29, won),
+    (1933, Handover { ..lost, reason: :outperformed }),
+    (3600, won),
+    (5400, lost),
+    (7200, won),
+    (9000, lost),
+    (10800, won),
+    (12600, lost),
+  ]
+}
+
+test "the low flow rules two out once it has settled, and its return doesn't bump the output" {
+  var plant = Rig(candidates, 12.0, banded)
+  _ = run_until(edit plant, 1934)
+  expect plant.bank.ruled_out_in(0) == nobody
+  _ = run_until(edit plant, 1935)
+  expect plant.bank.ruled_out_in(0) == [false, true, true]
+
+  _ = run_until(edit plant, 5400)
+  command = plant.bank.command(50.0, plant.water.temperature)
+  _ = run_until(edit plant, 5401)
+  expect plant.bank.command(50.0, plant.water.temperature) == command
+}
+
+test "without bands, the first drop rules everybody out for good" {
+  var plant = Rig(candidates, 12.0, usual)
+  early_error = run_until(edit plant, 1811)
+  expect plant.bank.ruled_out() == everybody
+  expect ((early_error + run_until(edit plant, 14400)) / 14400.0).to_fixed(2) == "2.07"
 }

@@ -29,14 +29,18 @@ pub data Rig {
   bank: Supervisor,
   water: Heater,
   flow: F64,
+  measures_flow: Bool,
   second: Int = 0,
   handovers: List<(Int, Handover)> = [],  // Each one has the second at which it happened.
 }
 
-// Starts at rest at 45 degrees.
+// Starts at rest at 45 degrees. If there are boundaries, the flow is given as the load.
 pub fn Rig.new(rivals: [Gains], flow: F64, settings: Settings = usual) -> Rig {
-  start = Sample { applied: steady_power(45.0, flow), measurement: 45.0 }
-  Rig { bank: Supervisor(rivals, cautious, settings, start), water: Heater(45.0, flow), flow }
+  measures_flow = not settings.boundaries.is_empty()
+  load: F64? = if measures_flow { flow } else { none }
+  start = Sample { applied: steady_power(45.0, flow), measurement: 45.0, load }
+  bank = Supervisor(rivals, cautious, settings, start)
+  Rig { bank, water: Heater(45.0, flow), flow, measures_flow }
 }
 
 pub fn Rig.run(edit self, target: F64, seconds: Int) {
@@ -46,7 +50,8 @@ pub fn Rig.run(edit self, target: F64, seconds: Int) {
 // Runs one second of automatic control, with this reading from the sensor.
 pub fn Rig.control(edit self, target: F64, measurement: F64) {
   applied = @bank.command(target, measurement)
-  if @bank.observe(Sample { applied, measurement }) is some(handover) {
+  load: F64? = if @measures_flow { @flow } else { none }
+  if @bank.observe(Sample { applied, measurement, load }) is some(handover) {
     @handovers.push((@second, handover))
   }
 

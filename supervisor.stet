@@ -13,7 +13,7 @@ import ./bands { Bands, Visit }
 import ./driving { Carryover, Command, Driver }
 import ./pi { Pi }
 import ./scoreboard { Scoreboard }
-import ./scoring { Trial, Yardstick }
+import ./scoring { Scorecard, Trial, Yardstick }
 import ./selection { Rules, Selector }
 import ./spells { Side, Spell }
 import ./tuning
@@ -437,14 +437,20 @@ pub fn Supervisor.observe(edit self, sample: Sample) -> Handover? fails ReadingE
   spell = @spell.after(sample.applied, @yardstick.limits, @period)
   is_paused = spell.pauses_scoring(@averaging_time) or visit.pauses_scoring(@bands.settling_time)
   edit board = @boards[visit.band]
-  updates = List.filled_by(@trials.size, index => {
-    @trials[index].after(board.cards[index], sample, @yardstick, is_paused)
-      else fail ReadingError.too_large
-  })
+  var trials = List<Trial>(), cards = List<Scorecard>()
+  trials.reserve(@trials.size)
+  cards.reserve(@trials.size)
+  for index, trial in @trials {
+    (next, card) =
+      trial.after(board.cards[index], sample, @yardstick, is_paused) else fail :too_large
+    trials.push(next)
+    cards.push(card)
+  }
 
   (@fallback_trial, board.fallback_card) =
     @fallback_trial.after(board.fallback_card, sample, @yardstick, is_paused) else fail :too_large
-  for index, update in updates { (@trials[index], board.cards[index]) = update }
+  @trials = trials
+  board.cards = cards
   @visit = visit
   @spell = spell
   prove every index, card in (old @boards)[visit.band].cards {

@@ -96,6 +96,41 @@ test "a band that doesn't exist comes before a candidate that doesn't" {
   expect bank == after_spike()
 }
 
+type Position = Int where 0 <= it < 3
+type Call = control(Position, i8) | reset(Position) | reset_in(Position, Position)
+
+// Runs one period in that band, and checks that a handover there doesn't bump the output.
+fn control_in(edit bank: Supervisor, band: Position, measurement: F64) {
+  applied = bank.command(45.0, measurement)
+  if bank.observe(Sample { applied, measurement, load: [2.0, 6.0, 12.0][band] }) is not none {
+    expect bank.command(90.0, 45.0) == applied
+  }
+}
+
+test "no call touches another band, or leaves a candidate in charge where it's out" (
+  calls: List<Call>,
+) {
+  settings = Settings { ..banded, settling_time: each(0s, 1s), minimum_stay: each(0s, 2s) }
+  var bank = Supervisor(candidates, cautious, settings, rest_at(12.0))
+  for call in calls {
+    before = copy bank
+    match call {
+      :control(band, error) => control_in(edit bank, band, 45.0 + F64(error))
+      :reset(index) => bank.reset(index)
+      :reset_in(band, index) => bank.reset_in(band, index)
+    }
+
+    if bank.in_charge() is :candidate(index) { expect not bank.ruled_out_in(bank.band())[index] }
+    touched = if call is :reset_in(band, _) { Int(band) } else { bank.band() }
+    for other in 0..3 {
+      if other == touched { continue }
+      expect bank.scores_in(other) == before.scores_in(other)
+      expect bank.fallback_score_in(other) == before.fallback_score_in(other)
+      expect bank.ruled_out_in(other) == before.ruled_out_in(other)
+    }
+  }
+}
+
 // The flow alternates between 12 and 2 every half hour. This returns the total error.
 fn run_until(edit plant: Rig, end: Int) -> F64 {
   var total_error = 0.0

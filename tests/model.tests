@@ -1,4 +1,5 @@
 // Compares the scores with a plain version, which works from the whole history each time.
+import random
 import supervisor { Gains, Limits, Sample, Settings, Supervisor }
 
 const settings = Settings {
@@ -9,6 +10,8 @@ const settings = Settings {
   tolerance: 3.0,
   minimum_stay: 1s,
 }
+
+const banded = Settings { ..settings, boundaries: [2.0, 5.0], deadband: 1.0, settling_time: 700ms }
 
 // What's left of a mean, and of a score, after one of those periods.
 const mean_fade = 0.8
@@ -62,34 +65,67 @@ fn is_paused(history: [Sample], index: Int) -> Bool {
   latest.all(sample => sample.applied <= 0.0) or latest.all(sample => sample.applied >= 8.0)
 }
 
-fn plain_score(gains: Gains, first: Sample, history: [Sample]) -> F64 {
-  var targets = List<F64>(), measurements = List<F64>()
-  for index, target in targets_for(gains, first, history) {
-    if is_paused(history, index) { continue }
-    targets.push(target)
-    measurements.push(history[index].measurement)
+fn band_holding(load: F64) -> Int {
+  if load < 2.0 { 0 } else if load < 5.0 { 1 } else { 2 }
+}
+
+// The start's band, and then each sample's. A start only has a load here if there are boundaries.
+fn bands_for(first: Sample, history: [Sample]) -> List<Int> {
+  first_load = first.load else return List.filled(history.size + 1, 0)
+  var band = band_holding(first_load), bands: List<Int> = [band]
+  for sample in history {
+    if sample.load is some(load) {
+      stays = [load < 3.0, 1.0 <= load < 6.0, 4.0 <= load][band]
+      if not stays { band = band_holding(load) }
+    }
+
+    bands.push(band)
   }
 
-  var errors = List<F64>(), moves = List<F64>(), worst = 0.0
-  for index, target in targets {
-    errors.push((target - measurements[index]).powi(2))
-    moves.push((target - fading_mean(targets[..index], first.measurement)).powi(2))
-    ratio = (fading_mean(errors) / (fading_mean(moves) + 9.0)).sqrt()
-    worst = max(worst, ratio * score_fade.powi(targets.size - 1 - index))
+  bands
+}
+
+// It takes two periods to settle, so this looks for a change at this sample or the one before.
+fn is_settling(bands: [Int], index: Int) -> Bool {
+  bands[..index + 2].last_items(3).any(band => band != bands[index + 1])
+}
+
+fn plain_score(gains: Gains, first: Sample, history: [Sample], band: Int) -> F64 {
+  bands = bands_for(first, history)
+  var targets = List<F64>(), errors = List<F64>(), moves = List<F64>()
+  for index, target in targets_for(gains, first, history) {
+    if is_paused(history, index) or is_settling(bands, index) { continue }
+    if bands[index + 1] == band {
+      errors.push((target - history[index].measurement).powi(2))
+      moves.push((target - fading_mean(targets, first.measurement)).powi(2))
+    }
+
+    targets.push(target)
+  }
+
+  var worst = 0.0
+  for count in 1..=errors.size {
+    ratio = (fading_mean(errors[..count]) / (fading_mean(moves[..count]) + 9.0)).sqrt()
+    worst = max(worst, ratio * score_fade.powi(errors.size - count))
   }
 
   worst
 }
 
-fn expect_plain_scores(first: Sample, history: [Sample]) {
-  var bank = Supervisor(candidates, fallback, settings, first)
+fn expect_plain_scores(first: Sample, history: [Sample], chosen: Settings = settings) {
+  var bank = Supervisor(candidates, fallback, chosen, first)
   for sample in history { _ = bank.observe(sample) }
 
-  for index, score in bank.scores() {
-    expect (score - plain_score(candidates[index], first, history)).abs() < 1e-9
-  }
+  present = bands_for(first, history)[history.size]
+  expect bank.band() == present and bank.scores() == bank.scores_in(present)
+  expect bank.fallback_score() == bank.fallback_score_in(present)
+  for band in 0..bank.band_count() {
+    for index, score in bank.scores_in(band) {
+      expect (score - plain_score(candidates[index], first, history, band)).abs() < 1e-9
+    }
 
-  expect (bank.fallback_score() - plain_score(fallback, first, history)).abs() < 1e-9
+    expect (bank.fallback_score_in(band) - plain_score(fallback, first, history, band)).abs() < 1e-9
+  }
 }
 
 // This reaches both limits, and a little past them.
@@ -123,6 +159,49 @@ test "so it is when each output lasts for several samples, as in a spell at a li
   }
 
   expect_plain_scores(Sample { ..start, applied: F64(first_output) }, history)
+}
+
+// This reaches each boundary, and both edges of its deadband.
+type Load = Int where 0 <= it <= 7
+
+test "so it is in every band, wherever the load goes" (
+  first_load: Load,
+  stretches: List<(Output, Load?, Stretch)>,
+) {
+  var history = List<Sample>()
+  for (applied, level, readings) in stretches {
+    load = level.map(value => F64(value))
+    for reading in readings {
+      history.push(Sample { applied: F64(applied), measurement: F64(reading), load })
+    }
+  }
+
+  expect_plain_scores(Sample { ..start, load: F64(first_load) }, history, banded)
+}
+
+test "so it is over a long run, which returns to each band many times" {
+  var rng = random.new(1), sample = Sample { ..start, load: 3.0 }, history = List<Sample>()
+  first = sample
+  for _ in 0..1000 {
+    if rng.below(4) == 0 { sample.load = F64(rng.below(8)) }
+    if rng.below(3) == 0 { sample.applied = F64(rng.below(11) - 1) }
+    history.push(Sample { ..sample, measurement: F64(rng.below(40)) })
+  }
+
+  expect_plain_scores(first, history, banded)
+}
+
+test "no wild sample stops any band from accepting ordinary ones" (wild: List<Sample>) {
+  chosen = Settings { ..banded, settling_time: each(0s, 700ms) }
+  var bank = Supervisor(candidates, fallback, chosen, Sample { ..start, load: 3.0 })
+  _ = bank.observe(Sample { applied: each(4.0, 1e100), measurement: each(20.0, -1e100) })
+  for sample in wild {
+    _ = bank.observe(sample) catch _ { none }
+  }
+
+  for load in [0.0, 3.0, 7.0] {
+    for _ in 0..5 { expect bank.observe(Sample { ..start, load }) succeeds }
+  }
 }
 
 test "no wild reading stops it from accepting ordinary ones afterward" (target: F64, wild: Sample) {

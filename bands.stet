@@ -9,11 +9,17 @@ pub data Visit { band: Size, age: Duration? = none }
 
 // A load on a boundary is in the higher band.
 pub fn Bands.holding(self, load: F64) -> Size {
+  claim result <= @boundaries.size
+  claim result == 0 or @boundaries[result - 1] <= load
+  claim result == @boundaries.size or not (@boundaries[result] <= load)
+
   @boundaries.partition_point(boundary => boundary <= load)
 }
 
 pub fn Visit.after(self, load: F64?, bands: Bands, period: Duration) -> Visit {
   require @band <= bands.boundaries.size
+
+  claim result.band <= bands.boundaries.size
 
   if load is some(value) and bands.is_clear_of(@band, value) {
     return Visit { band: bands.holding(value), age: 0s }

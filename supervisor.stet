@@ -13,7 +13,7 @@ import ./bands { Bands, Visit }
 import ./driving { Carryover, Command, Driver }
 import ./pi { Pi }
 import ./scoreboard { Scoreboard }
-import ./scoring { Scorecard, Trial, Yardstick }
+import ./scoring { Trial, Yardstick }
 import ./selection { Rules, Selector }
 import ./spells { Side, Spell }
 import ./tuning
@@ -437,20 +437,10 @@ pub fn Supervisor.observe(edit self, sample: Sample) -> Handover? fails ReadingE
   spell = @spell.after(sample.applied, @yardstick.limits, @period)
   is_paused = spell.pauses_scoring(@averaging_time) or visit.pauses_scoring(@bands.settling_time)
   edit board = @boards[visit.band]
-  var trials = List<Trial>(), cards = List<Scorecard>()
-  trials.reserve(@trials.size)
-  cards.reserve(@trials.size)
-  for index, trial in @trials {
-    (next, card) =
-      trial.after(board.cards[index], sample, @yardstick, is_paused) else fail :too_large
-    trials.push(next)
-    cards.push(card)
+  if not board.record(edit @trials, edit @fallback_trial, sample, @yardstick, is_paused) {
+    fail :too_large
   }
 
-  (@fallback_trial, board.fallback_card) =
-    @fallback_trial.after(board.fallback_card, sample, @yardstick, is_paused) else fail :too_large
-  @trials = trials
-  board.cards = cards
   @visit = visit
   @spell = spell
   prove every index, card in (old @boards)[visit.band].cards {
@@ -593,7 +583,7 @@ fn share_left(period: Duration, time_constant: Duration) -> scoring.Share {
 fn is_finite(sample: Sample) -> Bool {
   sample.applied.is_finite()
     and sample.measurement.is_finite()
-    and (sample.load?.is_finite() else true)
+    and if sample.load is some(load) { load.is_finite() } else { true }
 }
 
 // Scores square the distances between readings, which overflows from about 1e154. If a sample that

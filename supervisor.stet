@@ -84,6 +84,8 @@ pub type Supervisor {
   driver: Driver,
 }
   claim @boards.size == @bands.boundaries.size + 1 and @visit.band < @boards.size
+  claim every boundary in @bands.boundaries { boundary.is_finite() }
+  claim @bands.deadband.is_finite() and @bands.deadband >= 0.0
   claim @trials.size == @candidates.size
   claim every board in @boards {
     board.cards.size == @candidates.size and board.is_out.size == @candidates.size
@@ -91,6 +93,9 @@ pub type Supervisor {
   claim @selector.rules.score_limit >= 0.0 and @yardstick.limits.low < @yardstick.limits.high
   claim @period > 0s and @averaging_time > 0s
   claim if @driver.held_output is some(output) { output.is_finite() }
+
+  // With no boundaries, no sample is ever paused for settling.
+  claim if @bands.boundaries.is_empty() { @visit.age is none }
 
   // Whoever is in charge exists, and isn't ruled out in the present band.
   claim if @selector.in_charge is :candidate(index) {
@@ -148,8 +153,8 @@ pub type Supervisor {
     identical(@trials, old @trials) and identical(@fallback_trial, old @fallback_trial)
   }
 
-  // Only a sample lengthens or ends a spell.
-  claim every pub method except [observe] { @spell == old @spell }
+  // Only a sample lengthens or ends a spell, changes band or counts toward settling.
+  claim every pub method except [observe] { @spell == old @spell and @visit == old @visit }
 
   // A held output lasts until the next sample, and a reset has no effect on commands.
   claim every pub method except [observe] { identical(@held_output(), (old self).held_output()) }
@@ -205,6 +210,25 @@ pub fn Supervisor.new(
       and result.averaging_time == settings.averaging_time
       and result.stay() == 0s
       and result.spell == Spell { side: none, age: 0s }
+  }
+
+  // The start's load picks the first band, which isn't a change.
+  claim if succeeds {
+    identical(result.bands.boundaries, settings.boundaries)
+      and result.bands.deadband == settings.deadband
+      and result.bands.settling_time == (settings.settling_time else settings.averaging_time)
+      and result.band_count() == settings.boundaries.size + 1
+      and result.visit.age is none
+      and if start.load is some(load) { result.band_holds(load) }
+  }
+
+  // Every band begins with scores of zero, and nobody ruled out.
+  claim if succeeds {
+    every board in result.boards {
+      board.fallback_card.score == 0.0
+        and not board.is_out.has(true)
+        and every card in board.cards { card.score == 0.0 }
+    }
   }
 
   // It keeps the gains that it was given, and its first command carries on from the start's output.
@@ -315,6 +339,24 @@ pub fn Supervisor.observe(edit self, sample: Sample) -> Handover? fails ReadingE
 
   claim if fails { identical(self, old self) }
   claim if succeeds { @sensor_can_give(sample.measurement) }
+  claim if succeeds and sample.load is some(load) { load.abs() <= 1e100 }
+
+  // A load that clears the deadband moves to the band that holds it, and settling begins again.
+  claim if succeeds {
+    if sample.load is some(load) and (old self).leaves_band(load) {
+      @band() != (old self).band() and @band_holds(load) and @visit.age == 0s
+    } else {
+      @band() == (old self).band()
+        and if (old @visit).age is some(age) {
+          @visit.age == age + @period
+        } else {
+          @visit.age is none
+        }
+    }
+  }
+
+  // The sample counts in that band alone.
+  claim @has_other_bands_of(old self, @band())
 
   // A candidate is ruled out for a score over the limit, and for nothing else.
   claim if succeeds {
@@ -331,7 +373,7 @@ pub fn Supervisor.observe(edit self, sample: Sample) -> Handover? fails ReadingE
   }
 
   // A paused sample changes no mean and no score, and rules nobody out.
-  claim if succeeds and @paused_at() is not none {
+  claim if succeeds and (@paused_at() is not none or @is_settling()) {
     identical(@boards, old @boards)
       and identical(@fallback_trial.mean_target, old @fallback_trial.mean_target)
       and every index, trial in old @trials {
@@ -535,14 +577,26 @@ pub fn Supervisor.fallback_score(self) -> F64 { @boards[@visit.band].fallback_ca
 pub fn Supervisor.ruled_out(self) -> [Bool] { @boards[@visit.band].is_out }
 
 pub fn Supervisor.scores_in(self, band: Int) -> List<F64> fails NoSuchBand {
+  claim succeeds == (0 <= band < @band_count())
+  claim if succeeds {
+    result.size == @candidates.size
+      and every index, score in result { score == @boards[band].cards[index].score }
+  }
+
   @boards[@checked_band(band)].scores()
 }
 
 pub fn Supervisor.fallback_score_in(self, band: Int) -> F64 fails NoSuchBand {
+  claim succeeds == (0 <= band < @band_count())
+  claim if succeeds { result == @boards[band].fallback_card.score }
+
   @boards[@checked_band(band)].fallback_card.score
 }
 
 pub fn Supervisor.ruled_out_in(self, band: Int) -> [Bool] fails NoSuchBand {
+  claim succeeds == (0 <= band < @band_count())
+  claim if succeeds { result == @boards[band].is_out }
+
   @boards[@checked_band(band)].is_out
 }
 
@@ -629,6 +683,28 @@ internal spec fn Supervisor.side_reached_by(self, output: F64) -> Side? {
 // The limit at which a spell paused the latest sample, or none if it didn't.
 internal spec fn Supervisor.paused_at(self) -> Side? {
   if @spell.age >= @averaging_time - @spell.age { @spell.side } else { none }
+}
+
+// Whether the load is between the present band's boundaries.
+spec fn Supervisor.band_holds(self, load: F64) -> Bool {
+  (lower, upper) = @band_ends()
+  lower <= load < upper
+}
+
+spec fn Supervisor.leaves_band(self, load: F64) -> Bool {
+  (lower, upper) = @band_ends()
+  load >= upper + @bands.deadband or load < lower - @bands.deadband
+}
+
+spec fn Supervisor.band_ends(self) -> (F64, F64) {
+  lower = @bands.boundaries.get(@band() - 1) else (-F64.infinity())
+  upper = @bands.boundaries.get(@band()) else F64.infinity()
+  (lower, upper)
+}
+
+// Whether the latest sample was paused by a change of band.
+spec fn Supervisor.is_settling(self) -> Bool {
+  @visit.age is some(age) and age < @bands.settling_time
 }
 
 // Whether everyone who is ruled out in a band was already out there.

@@ -35,17 +35,19 @@ fn main() {
 }
 ```
 
-[demo/main.stet](demo/main.stet) controls a water heater whose flow changes, and tracks better than any of its candidates does alone. Run it with `stet run demo/main.stet`.
+[demo/main.stet](demo/main.stet) controls a water heater whose flow changes, and tracks better than any of its candidates does alone. It then does better still with [bands of load](#bands-of-load). Run it with `stet run demo/main.stet`.
 
 ## Calls
 | Call | What it does |
 |-|-|
 | `Supervisor(candidates, fallback, settings, start)` | Puts candidate 0 in charge. `start` is the latest sample, best taken with the process at rest. |
 | `command(target, measurement)` | Returns the output of the controller in charge, within the limits and with no windup. |
-| `observe(sample)` | Scores every controller, unless scoring is paused, and returns the handover if there was one. Call it once a period, with the measurement and the output that was then applied. |
+| `observe(sample)` | Scores every controller, unless scoring is paused, and returns the handover if there was one. Call it once a period, with the measurement, the output that was then applied, and any load. |
 | `reset(index)` | Lets a ruled-out candidate compete again, with its score cut to the limit if it was higher. If it's still tracking too badly, the next scored sample rules it out again. The fallback's score is cut in the same way, so the candidate has to earn the margin, and the fallback may run longer for that: 16 minutes in one test on the demo's heater. Resetting a candidate that isn't ruled out changes nothing. |
 | `in_charge()`, `gains()`, `stay()` | Say who is in charge, with what gains, and for how long so far. |
 | `scores()`, `fallback_score()`, `ruled_out()` | Say how each controller is doing. |
+| `band_count()`, `band()` | Say how many bands there are, and which is the present one. |
+| `scores_in(band)`, `fallback_score_in(band)`, `ruled_out_in(band)`, `reset_in(band, index)` | Do for any one band what the calls without `_in` do for the present one. A band that doesn't exist fails with `NoSuchBand`, which comes before `NoSuchCandidate`. |
 
 The first command after a handover repeats the last applied output, and the new controller carries on from there. To control by hand, or only to watch, call `observe` without `command`. A later `command` takes over in the same way. So ask for a command every period: with one every second period, the output never moves.
 
@@ -75,22 +77,85 @@ Scoring pauses during a long *spell*, which is a run of accepted samples whose a
 | `margin` | How much lower a rival's score has to be. The default is 0.1. |
 | `score_limit` | A candidate that scores more is ruled out. The default is 1.5, and infinity turns it off. |
 | `sensor_range` | The measurements that your sensor can really give, including both ends. The low end has to be below the high one. Either may be infinite, and by default both are. |
+| `boundaries` | The loads that divide one band from the next, finite and strictly rising. By default there are none, so there's one band. |
+| `deadband` | How far past a boundary the load has to go to change band. It's finite, and zero or more. The default is 0. |
+| `settling_time` | How long scoring pauses after a change of band: zero or more. The default, `none`, means the averaging time. |
 
 Having no model has three costs:
 - **Data can show that a controller is bad, but never that it's safe.** Gains that are too high score well until they're in charge and start to oscillate. List only candidates that the process can survive for a few swings.
 - **A disturbance counts as bad tracking.** A change of load or a sensor spike far beyond the tolerance can rule out every candidate, and the fallback then runs until you reset them. The first part of a spell is scored, so a target beyond the actuator's reach can still rule a candidate out before the pause.
 - **A bad reading can hide bad tracking.** A spike that the output doesn't react to, as under manual control, looks like a move of the target, and can keep a poor candidate in for ten averaging times or more. Set `sensor_range` to refuse readings that your sensor can't really give. A spike inside the range still counts, here and as a disturbance.
 
+## Bands of load
+Gains that oscillate at one load may be the best at another. If you measure the load, set `boundaries` and put the load in your samples, and the supervisor learns who suits each band.
+
+```stet
+import control/supervisor { Gains, Limits, Sample, Settings, Supervisor }
+
+fn main() {
+  gentle = Gains { proportional: 0.35, integral: 0.0175 }
+  brisk = Gains { proportional: 2.5, integral: 0.125 }
+  fallback = Gains { proportional: 0.2, integral: 0.01 }
+  settings = Settings {
+    period: 1s,
+    output_limits: Limits { low: 0.0, high: 100.0 },
+    averaging_time: 2m,
+    memory: 20m,
+    tolerance: 2.0,
+    minimum_stay: 30s,
+    boundaries: [4.0, 8.0],  // Band 0 is below 4, band 1 from 4, and band 2 from 8.
+    deadband: 0.25,          // Make this wider than the noise in the load.
+    settling_time: 1m,
+  }
+
+  var measurement = 45.0, in_pipe = List.filled(5, 36.0)
+  start = Sample { applied: 36.0, measurement, load: 12.0 }
+  var bank = Supervisor([gentle, brisk], fallback, settings, start)
+  for second in 0..5400 {
+    flow = if 1800 <= second < 3600 { 2.0 } else { 12.0 }
+    target = if second % 600 < 300 { 50.0 } else { 45.0 }
+    applied = bank.command(target, measurement)
+    _ = bank.observe(Sample { applied, measurement, load: flow })
+
+    // This stands for a water heater with five seconds of delay.
+    in_pipe.push(applied)
+    measurement += (15.0 + in_pipe.remove(0) * 10.0 / flow - measurement) / 20.0
+  }
+
+  Console.print("{bank.in_charge()} has band {bank.band()}")  // candidate 1 has band 2
+  Console.print("{bank.ruled_out_in(0)}")                     // [false, true]
+  bank.reset_in(0, 1)  // This gives candidate 1 another chance at the low flow.
+}
+```
+
+Bands are numbered from 0, lowest first, and a load on a boundary is in the higher one. The start's load picks the first band, so if there are boundaries, a start without a load is a bad start. A load is checked as an applied output is.
+
+An accepted sample changes band if its load is at least the deadband above the present band's upper boundary, or more than the deadband below its lower one. It then counts in the band that holds its load. Any other sample, including one with no load, stays in the present band.
+
+Each band has its own ruled-out candidates, and for every controller, its own score and means of error and movement. They begin at zero, and don't fade while you're in another band. All else is shared, and carries on through a change: the worked-backward targets and their recent means, the spell, the stay and the output.
+
+A change of load upsets any controller, so scoring pauses while it *settles*, just as in a long spell. A sample is paused if the earlier ones, counting from the one that changed band, add up to less than the settling time. Another change begins the count again, and the start isn't a change.
+
+A candidate that's ruled out in the new band loses control at the sample that changes band. Any other switch, including from the fallback, needs the stay, and the margin in the new band's scores.
+
+Bands have these limits:
+- **Each band learns for itself,** so a candidate can oscillate again in a new one.
+- **Oscillation goes unchecked during settling,** and may then rule others out.
+- **A load that keeps changing band within the settling time is never scored.**
+
 ## What's proved
-For any calls in any order, at any period, and with gains of either sign:
-- Exactly one controller is in charge, and it's never a ruled-out candidate. Candidate 0 begins, or the fallback if there are no candidates.
+Scores and "ruled out" are those of the present band here, or of the band that a reset names. For any calls in any order, at any period, and with gains of either sign:
+- Exactly one controller is in charge, and a candidate is never in charge in a band where it's ruled out. Candidate 0 begins, or the fallback if there are no candidates.
 - A controller that isn't ruled out loses control only with both the minimum stay and the margin met, and does so at the first accepted sample that meets them. Every change is reported.
-- A candidate is ruled out when an accepted sample leaves its score over the limit, and for nothing else. It stays out until it's reset.
-- Spells are timed as described above, and a paused sample changes no mean and no score. Once scoring is paused, staying at that limit rules nobody out, however long it lasts.
+- A candidate is ruled out when an accepted sample leaves its score over the limit, and for nothing else. It stays out of that band until it's reset there.
+- The first band, and each change of band, are as described above. Every band begins with scores of zero and nobody ruled out.
+- No sample or reset in one band changes another band's scores, its means of error and movement, or who is ruled out there. Any band that exists can be read and reset, and no other.
+- With no boundaries there's one band, and it's never settling.
+- Spells and settling are timed as described above, and a sample that either one pauses changes no mean and no score. Once a spell has paused the scoring, staying at that limit rules nobody out in any band, however long it lasts.
 - Control goes to the remaining candidate with the best score, the earliest if they tie, and to the fallback only if none remain.
 - A reset lets one candidate back in and cuts its score and the fallback's to the limit. It changes no other score, no mean, nor who is in charge, nor the output. It gives nobody a margin over the fallback that they didn't have.
 - A candidate whose gains are the fallback's, bit for bit, never takes over from the fallback, whatever is reset and whenever.
-- After a handover, or a period with no command, every accepted command until the next accepted sample equals the last applied output, or the nearest limit if that was beyond one.
+- After a handover, even at a change of band, or after a period with no command, every accepted command until the next accepted sample equals the last applied output, or the nearest limit if that was beyond one.
 - Any other command is the integral term plus `(proportional + integral × period) × error` plus any carryover, with the gains in charge, cut to the limits. Every command is finite and within the limits.
 - A handover doesn't let a wild reading into the integral term. If you apply and report the commands exactly, the sample that causes it and the next one leave that term alone. Once the measurement is on target, there's no carryover.
 - Every valid setup is accepted, and no other. A command is refused only if a reading or that sum isn't finite, or the measurement is outside the sensor's range.
@@ -100,9 +165,9 @@ For any calls in any order, at any period, and with gains of either sign:
 If the error holds steady through a handover, the second command has no bump either: it moves by at most one period of integral action, plus 1e-6 for rounding. That's proved for a command, its sample and another command, with no further handover, and with the same nonzero error as the command before the handover. After a period with no command, it's proved for any error. It assumes an output and an integral term within ±1e6, an error within ±1e4, and `proportional` and `integral × period` within ±1,000. The laws that span several calls are in [proved.stet](proved.stet).
 
 ## What's only tested
-- That the scores follow the formula above, by comparison with a plain version, and that a cooler scores as its mirror image does. That includes scoring each sample that isn't paused, and working targets backward through a pause. The proofs show that each score is finite and is kept with its own controller's gains, but not what a scored sample makes it.
+- That the scores follow the formula above, by comparison with a plain version, and that a cooler scores as its mirror image does. That includes scoring each sample that isn't paused, and working targets backward through a pause or a change of band. The proofs show that each score is finite and is kept with its own controller's gains, but not what a scored sample makes it.
 - How the integral term moves and the carryover shrinks from one sample to the next, by comparison with a plain controller over generated calls.
 - That it doesn't wind up at a limit, and that a longer sensor fault leaves no more behind than integral action does.
 - That ordinary samples are accepted, even after wild ones. No proof says that `observe` has to accept a sample, and a gain or a tolerance as small as 1e-100 can still make it refuse ordinary ones.
-- Which error a refused call gives.
+- Which error a refused call gives, except that a reset is proved to report a missing band first.
 - That the choices give good control, on a simulated heater. Nothing here proves that a process is stable.

@@ -105,7 +105,7 @@ fn main() {
     minimum_stay: 30s,
     boundaries: [4.0, 8.0],  // Band 0 is below 4, band 1 from 4, and band 2 from 8.
     deadband: 0.25,          // Make this wider than the noise in the load.
-    settling_time: 1m,
+    settling_time: 2m,       // Make this long enough to recover from a change of load.
   }
 
   var measurement = 45.0, in_pipe = List.filled(5, 36.0)
@@ -140,7 +140,7 @@ A candidate that's ruled out in the new band loses control at the sample that ch
 
 Bands have these limits:
 - **Each band learns for itself,** so a candidate can oscillate again in a new one.
-- **Oscillation goes unchecked during settling,** and may then rule others out.
+- **Oscillation goes unchecked during settling,** and may then rule others out. So may the change of load itself, if the settling time is too short: with one minute, the example rules out both candidates in band 0.
 - **A load that keeps changing band within the settling time is never scored.**
 
 ## What's proved

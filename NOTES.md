@@ -8,9 +8,9 @@ Scores and "ruled out" are those of the present band, unless a rule names anothe
 
 1. Exactly one controller is in charge, and a candidate is never in charge in a band where it's ruled out.
 2. A controller that isn't ruled out loses control only after its minimum stay, and only to a candidate that beats it by the margin.
-3. A candidate that scores over the limit is ruled out in that band, and stays out until I reset it there.
+3. A candidate that scores over the limit in a band, or that I rule out there by hand, is out at once. It stays out until I reset it there, however well it scores.
 4. The fallback takes over when no candidate remains, and at no other time.
-5. A handover doesn't bump the output, even at a change of band. The output may jump back afterward if the error does.
+5. A handover doesn't bump the output, even at a change of band or between samples. The output may jump back afterward if the error does.
 6. A call that's refused, such as one with a broken reading, changes nothing.
 7. A reset changes only the candidate that it names, and leaves the output alone. The one exception is that letting a ruled-out candidate back in also cuts the fallback's score in that band to the limit, if it was higher.
 8. A wild reading doesn't lock ordinary ones out, or wind a controller up, even if it causes a handover.
@@ -19,6 +19,7 @@ Scores and "ruled out" are those of the present band, unless a rule names anothe
 11. A candidate with the fallback's own gains never takes over from the fallback, whatever I reset and whenever.
 12. No sample or reset in one band changes another band's scores, or who is ruled out there.
 13. With no boundaries and no loads, every answer is that of a supervisor without bands.
+14. Ruling a candidate out by hand changes no score and no mean. It rules nobody else out, and nobody in another band.
 
 ## Other rules
 - The fallback is a controller of its own. To have its gains compete too, list them as a candidate as well.
@@ -40,3 +41,7 @@ Scores and "ruled out" are those of the present band, unless a rule names anothe
 - A sample that would overflow a score is refused even while scoring is paused, so that rule 8 holds.
 - A load is compared with the boundary plus or minus the deadband, as floating point rounds that sum. So 4.1 is 0.1 above 4.
 - A refused sample neither changes band nor counts toward settling. An accepted one with no load does count toward it.
+- Ruling out the candidate in charge hands control over within that call, which returns the handover, so that rule 1 holds. Ruling out any other leaves even a switch that's due for the next sample.
+- After such a handover, commands go on as if it had come at the latest sample, or at the start. So one that's asked for again in the same period repeats the last output that was reported, and not the old controller's command.
+- If the old controller's command is the period's last, the period isn't manual control, and commands go on as if the handover had come at the sample that ends it.
+- A stay that begins between samples counts the next sample as a whole period.

@@ -8,11 +8,27 @@ pub type Driver {
   pub readonly controller: Pi,
   pub readonly carryover: Carryover = Carryover {},
   pub readonly held_output: F64? = none,
-  // The latest command, if there has been one since the last sample.
+  // This controller's latest command, if it has given one since the last sample.
   pub readonly commanded: Command? = none,
+  // The same for a controller that has lost control since that sample. It may yet be applied.
+  pub readonly interrupted: Account? = none,
+  // What a controller would inherit if it took over before the next sample.
+  pub readonly last_applied: Account,
 }
 
 pub data Command { error: F64, output: F64 }
+
+// An output, with the integral term that's in it and the error that explains the rest.
+pub data Account { output: F64, baseline: F64, error: F64 }
+
+fn Account.at_rest(output: F64) -> Account { Account { output, baseline: output, error: 0.0 } }
+
+// The error only explains as much as was commanded. Any more was the caller's own choice.
+fn Account.applied_as(self, applied: F64) -> Account {
+  if applied == @output { return Account { ..self, output: applied } }
+  baseline = median(@baseline, applied, @baseline + (applied - @output))
+  Account { ..self, output: applied, baseline }
+}
 
 // Output that's only there because of an error from the time of a takeover, and that goes as that
 // error does. If it went into the integral term, a wild reading would outlast itself by minutes.
@@ -28,7 +44,7 @@ pub fn Carryover.at(self, error: F64) -> Carryover {
 
 // Begins as if the controller had been holding the process on target with this output.
 pub fn Driver.at_rest(gains: Gains, period: Duration, applied: F64) -> Driver {
-  Driver { controller: Pi(gains, period, applied) }
+  Driver { controller: Pi(gains, period, applied), last_applied: Account.at_rest(applied) }
 }
 
 // Returns the output to apply, or none if the error is so large that it would overflow.
@@ -43,7 +59,9 @@ pub fn Driver.command(edit self, error: F64, limits: Limits) -> F64? {
 // Ends a sample. If no command was asked for, someone else chose the output, so the next command
 // has to take over from them.
 pub fn Driver.follow(edit self, applied: F64) {
-  command = @commanded else return @hold(applied)
+  commanded = @commanded
+  @end_period(applied)
+  command = commanded else return @hold()
   if @held_output is none {
     _ = @controller.follow(applied)
 
@@ -51,7 +69,7 @@ pub fn Driver.follow(edit self, applied: F64) {
     @carryover = @carryover.at(command.error)
     @carryover.output *= @controller.proportional_share()
   } else {
-    @hold(applied)
+    @hold()
 
     // The controller's own proportional term now explains some of what's left.
     output = @carryover.at(command.error).output - @controller.proportional_term(command.error)
@@ -59,32 +77,47 @@ pub fn Driver.follow(edit self, applied: F64) {
   }
 
   @held_output = none
-  @commanded = none
 }
 
 // Ends a sample at which another controller takes over.
 pub fn Driver.hand_over(edit self, gains: Gains, period: Duration, applied: F64) {
-  @hold(applied)
+  @end_period(applied)
+  @hand_over_now(gains, period)
+}
+
+// Has another controller take over from the latest sample, without waiting for the next.
+pub fn Driver.hand_over_now(edit self, gains: Gains, period: Duration) {
+  @interrupted = @last_asked()
+  @commanded = none
+  @hold()
   @controller = Pi(gains, period, @controller.baseline)
 }
 
-// Splits the applied output into an integral term and a carryover, and has commands repeat it.
-fn Driver.hold(edit self, applied: F64) {
-  if @commanded.take() is some(command) {
-    if applied != command.output {
-      // The error only explains as much as was commanded. Any more was the caller's own choice.
-      baseline = @controller.baseline
-      @controller.restart(median(baseline, applied, baseline + (applied - command.output)))
-    }
+// The latest command since the last sample, whichever controller gave it. A repeat is put down to
+// the error behind the output that it repeats.
+pub fn Driver.last_asked(self) -> Account? {
+  command = @commanded else return @interrupted
+  error = if @held_output is none { command.error } else { @carryover.error }
+  Account { output: command.output, baseline: @controller.baseline, error }
+}
 
-    error = if @held_output is none { command.error } else { @carryover.error }
-    @carryover = Carryover { output: applied - @controller.baseline, error }
+fn Driver.end_period(edit self, applied: F64) {
+  @last_applied = if @last_asked() is some(asked) {
+    asked.applied_as(applied)
   } else {
-    @controller.restart(applied)
-    @carryover = Carryover {}
+    Account.at_rest(applied)
   }
 
-  @held_output = applied
+  @commanded = none
+  @interrupted = none
+}
+
+// Splits the last applied output into an integral term and a carryover, and has commands repeat it.
+fn Driver.hold(edit self) {
+  Account { output, baseline, error } = @last_applied
+  @controller.restart(baseline)
+  @carryover = Carryover { output: output - baseline, error }
+  @held_output = output
 }
 
 fn median(a: F64, b: F64, c: F64) -> F64 { max(min(a, b), min(max(a, b), c)) }

@@ -76,3 +76,32 @@ test "a second handover doesn't tie a fault's output to the error that came afte
   driver.hand_over(gains, 1s, 50.0)
   expect outputs_for(edit driver, [1.0, 1.0]) == [50.0, 35.5]
 }
+
+test "taking over before any sample carries on from the start" {
+  var driver = Driver.at_rest(Gains { proportional: 4.0, integral: 1.0 }, 1s, 30.0)
+  driver.hand_over_now(gains, 1s)
+  expect outputs_for(edit driver, [10.0, 10.0, 12.0]) == [30.0, 35.0, 45.0]
+}
+
+test "taking over just before a sample, or just after it, is the same as taking over at it" {
+  applied = each(50.0, 60.0, 35.0, 20.0)
+  var at_sample = each(Driver.at_rest(gains, 1s, 30.0), after_brisk_one(50.0))
+  if each(true, false) { expect at_sample.command(8.0, limits) == 50.0 }
+  var before = copy at_sample, after = copy at_sample
+  next = Gains { proportional: 1.0, integral: 1.0 }
+
+  at_sample.hand_over(next, 1s, applied)
+  for _ in 0..each(1, 2) { before.hand_over_now(next, 1s) }
+  before.follow(applied)
+  after.follow(applied)
+  after.hand_over_now(next, 1s)
+  expect before == at_sample and after == at_sample
+}
+
+test "the old controller's command leaves nothing behind if the new one is asked instead" {
+  var driver = Driver.at_rest(Gains { proportional: 4.0, integral: 1.0 }, 1s, 30.0)
+  expect outputs_for(edit driver, [4.0]) == [50.0]
+  expect driver.command(99.0, limits) == 100.0
+  driver.hand_over_now(gains, 1s)
+  expect outputs_for(edit driver, [4.0, 4.0, 0.0]) == [50.0, 52.0, 34.4]
+}

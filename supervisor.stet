@@ -139,12 +139,12 @@ pub type Supervisor {
     }
   }
 
-  // Only a sample moves control, or changes anything about a candidate that wasn't reset.
-  claim every pub method except [observe] {
+  // Only a sample or ruling out moves control. Only those and a reset change a scoreboard.
+  claim every pub method except [observe, rule_out, rule_out_in] {
     @in_charge() == (old self).in_charge() and @stay() == (old self).stay()
   }
 
-  claim every pub method except [observe, reset, reset_in] {
+  claim every pub method except [observe, rule_out, rule_out_in, reset, reset_in] {
     identical(@boards, old @boards) and identical(@selector, old @selector)
   }
 
@@ -156,9 +156,13 @@ pub type Supervisor {
   // Only a sample lengthens or ends a spell, changes band or counts toward settling.
   claim every pub method except [observe] { @spell == old @spell and @visit == old @visit }
 
-  // A held output lasts until the next sample, and a reset has no effect on commands.
-  claim every pub method except [observe] { identical(@held_output(), (old self).held_output()) }
-  claim every pub method except [observe, command] { identical(@driver, old @driver) }
+  // A held output lasts until the next sample or handover, and a reset has no effect on commands.
+  claim every pub method except [observe, rule_out, rule_out_in] {
+    identical(@held_output(), (old self).held_output())
+  }
+  claim every pub method except [observe, rule_out, rule_out_in, command] {
+    identical(@driver, old @driver)
+  }
 
   claim every pub method {
     identical(@selector.rules, old @selector.rules)
@@ -509,6 +513,33 @@ pub fn Supervisor.observe(edit self, sample: Sample) -> Handover? fails ReadingE
     @driver.hand_over(gains, @period, applied)
   }
 
+  handover
+}
+
+// Rules a candidate out in the present band until it's reset there, and leaves its score alone. If
+// it's in charge, it loses control at once, with no bump, and this returns the handover.
+pub fn Supervisor.rule_out(edit self, index: Int) -> Handover? fails NoSuchCandidate {
+  @put_out(@visit.band, index)
+}
+
+// Does what `rule_out` does, in any one band. Only in the present one can that move control.
+pub fn Supervisor.rule_out_in(edit self, band: Int, index: Int) -> Handover?
+    fails NoSuchBand | NoSuchCandidate {
+  @put_out(@checked_band(band), index)
+}
+
+fn Supervisor.put_out(edit self, band: Size, index: Int) -> Handover? fails NoSuchCandidate {
+  require band < @boards.size
+
+  if not (0 <= index < @candidates.size) { fail NoSuchCandidate { index } }
+  edit board = @boards[band]
+  board.is_out[index] = true
+
+  // A review could also make a voluntary switch, which has to wait for a sample.
+  if band != @visit.band or @selector.in_charge != :candidate(index) { return none }
+
+  handover = @selector.review(0s, board.scores(), board.fallback_card.score, edit board.is_out)
+  @driver.hand_over_now(gains_of(@selector.in_charge, @candidates, @fallback), @period)
   handover
 }
 

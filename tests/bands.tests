@@ -164,6 +164,25 @@ test "a heater whose flow keeps dropping gets the candidate that suits each flow
   ]
 }
 
+test "ruling two out by hand at the low flow saves finding that they oscillate there" {
+  var plant = Rig(candidates, 12.0, banded)
+  for index in [1, 2] { expect plant.bank.rule_out_in(0, index) is none }
+  expect (run_until(edit plant, 14400) / 14400.0).to_fixed(2) == "0.73"
+
+  won = Handover { from: :candidate(0), to: :candidate(2), reason: :outperformed }
+  lost = Handover { from: :candidate(2), to: :candidate(0), reason: :ruled_out }
+  expect plant.handovers == [
+    (29, won),
+    (1800, lost),
+    (3600, won),
+    (5400, lost),
+    (7200, won),
+    (9000, lost),
+    (10800, won),
+    (12600, lost),
+  ]
+}
+
 test "the low flow rules two out once it has settled, and its return doesn't bump the output" {
   var plant = Rig(candidates, 12.0, banded)
   _ = run_until(edit plant, 1934)

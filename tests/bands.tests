@@ -97,7 +97,13 @@ test "a band that doesn't exist comes before a candidate that doesn't" {
 }
 
 type Position = Int where 0 <= it < 3
-type Call = control(Position, i8) | reset(Position) | reset_in(Position, Position)
+
+type Call =
+  | control(Position, i8)
+  | reset(Position)
+  | reset_in(Position, Position)
+  | rule_out(Position)
+  | rule_out_in(Position, Position)
 
 // Runs one period in that band, and checks that a handover there doesn't bump the output.
 fn control_in(edit bank: Supervisor, band: Position, measurement: F64) {
@@ -118,10 +124,16 @@ test "no call touches another band, or leaves a candidate in charge where it's o
       :control(band, error) => control_in(edit bank, band, 45.0 + F64(error))
       :reset(index) => bank.reset(index)
       :reset_in(band, index) => bank.reset_in(band, index)
+      :rule_out(index) => _ = bank.rule_out(index)
+      :rule_out_in(band, index) => _ = bank.rule_out_in(band, index)
     }
 
     if bank.in_charge() is :candidate(index) { expect not bank.ruled_out_in(bank.band())[index] }
-    touched = if call is :reset_in(band, _) { Int(band) } else { bank.band() }
+    touched = match call {
+      :reset_in(band, _) | :rule_out_in(band, _) => Int(band)
+      else => bank.band()
+    }
+
     for other in 0..3 {
       if other == touched { continue }
       expect bank.scores_in(other) == before.scores_in(other)

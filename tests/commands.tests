@@ -1,6 +1,6 @@
 // Makes calls in any order, at several periods and in both directions, and checks the commands.
 import random
-import supervisor { Controller, Gains, Limits, Sample, Settings, Supervisor }
+import supervisor { Controller, Gains, Handover, Limits, Sample, Settings, Supervisor }
 
 table Pace | period: Duration | seconds: F64 {
   fast     | 250us            | 0.00025
@@ -26,6 +26,7 @@ type Step =
   | command(Reading, Reading)
   | observe(Output, Reading)
   | reset(Position)
+  | rule_out(Position)
   | broken_reading
 
 fn Setup.gains_of(self, controller: Controller) -> Gains {
@@ -126,11 +127,14 @@ data Trial {
   setup: Setup,
   bank: Supervisor,
   textbook: Textbook,
+  standby: Textbook,  // What the textbook would be if the latest sample had caused a handover.
+  newcomer: Gains? = none,  // Whoever has taken over since the latest command or sample.
   commands: List<F64> = [],
   leaders: List<Controller> = [],
 }
 
 fn Trial.command(edit self, target: F64, measurement: F64) -> F64 {
+  if @newcomer.take() is some(gains) { @textbook = Textbook { ..@standby, gains } }
   output = @bank.command(target, measurement)
   expect (output - @textbook.command(target - measurement)).abs() < 1e-9
   @commands.push(output)
@@ -138,10 +142,18 @@ fn Trial.command(edit self, target: F64, measurement: F64) -> F64 {
 }
 
 fn Trial.observe(edit self, applied: F64, measurement: F64) {
-  leader = @bank.observe(Sample { applied, measurement })?.to
-  if leader is some(controller) { @leaders.push(controller) }
-  @textbook.observe(applied, leader.map(controller => @setup.gains_of(controller)))
+  handover = @bank.observe(Sample { applied, measurement })
+  @note(handover)
+  @standby = @textbook
+  @standby.observe(applied, @textbook.gains)
+  @textbook.observe(applied, @newcomer.take())
   expect @bank.gains() == @textbook.gains
+}
+
+fn Trial.note(edit self, handover: Handover?) {
+  leader = handover?.to else return
+  @leaders.push(leader)
+  @newcomer = @setup.gains_of(leader)
 }
 
 // A cooler's readings are mirrored, so the same steps ask the same of both processes.
@@ -153,7 +165,8 @@ fn run(setup: Setup, steps: [Step]) -> Trial {
   }
 
   sign = setup.process.direction
-  var trial = Trial { setup, bank: setup.new_bank(), textbook }
+  standby = Textbook { ..textbook, inherited: textbook.integral_term }
+  var trial = Trial { setup, bank: setup.new_bank(), textbook, standby }
   for step in steps {
     match step {
       :control(target, reading) => {
@@ -163,6 +176,11 @@ fn run(setup: Setup, steps: [Step]) -> Trial {
       :command(target, reading) => _ = trial.command(sign * F64(target), sign * F64(reading))
       :observe(applied, reading) => trial.observe(F64(applied), sign * F64(reading))
       :reset(index) => trial.bank.reset(index) catch _ { expect index < 0 or index > 2 }
+      :rule_out(index) if 0 <= index <= 2 => {
+        handover = trial.bank.rule_out(index)
+        trial.note(handover)
+      }
+      :rule_out(index) => { expect trial.bank.rule_out(index) fails }
       :broken_reading => {
         expect trial.bank.command(0.0, F64.nan()) fails :not_finite
         expect trial.bank.observe(Sample { applied: 0.0, measurement: 1e200 }) fails :too_large
@@ -198,6 +216,23 @@ test "they match over a long run, in which every controller takes over many time
   for controller in [Controller.fallback, :candidate(0), :candidate(1), :candidate(2)] {
     expect trial.leaders.count(leader => leader == controller) >= 3
   }
+}
+
+test "they match when candidates are often ruled out by hand, at any point in a period" {
+  var rng = random.new(1), steps = List<Step>()
+  for _ in 0..5000 {
+    reading = rng.below(3) - 1
+    steps.push(match rng.below(10) {
+      0 => Step.rule_out(rng.below(3))
+      1..=3 => :reset(rng.below(3))
+      4 => :observe(rng.below(21) - 6, reading)
+      5 | 6 => :command(0, reading)
+      else => :control(rng.below(13) - 6, reading)
+    })
+  }
+
+  trial = run(Setup { pace: each(Pace.all), process: each(Process.all), first_output: 3 }, steps)
+  expect trial.leaders.size >= 100 and trial.leaders.has(:fallback)
 }
 
 test "a cooler is scored and driven exactly as its mirror image is" (

@@ -60,6 +60,19 @@ test "a wild report of the applied output counts for no more than the limit" {
   expect control(edit wild, target) == control(edit tame, target)
 }
 
+test "ruling out the one in charge after a wild reading keeps nothing of that reading" {
+  (reading, limit) = each((-127.0, 100.0), (850.0, 0.0))
+  var bank =
+    Supervisor(candidates, cautious, Settings { ..usual, score_limit: F64.infinity() }, rest)
+  expect control(edit bank, reading) == limit
+  for index in 0..each(1, 2) {
+    expect bank.rule_out(index) is not none
+    expect control(edit bank, 44.0) == limit
+  }
+
+  expect control(edit bank, target) == rest.applied
+}
+
 table Actuator | limits: Limits {
   bounded      | usual.output_limits
   open_above   | Limits { ..no_limits, low: 0.0 }
@@ -67,7 +80,7 @@ table Actuator | limits: Limits {
 }
 
 type Position = Int where 0 <= it < 2
-type Event = calm | fault(i16) | wild(F64) | reset(Position)
+type Event = calm | fault(i16) | wild(F64) | reset(Position) | rule_out(Position)
 
 // Every controller here integrates a twenty-first of the gap between its integral term and the
 // output, each period. So that's all that any of them alone would keep of a fault.
@@ -85,6 +98,7 @@ test "handovers keep no more of any faults than integral action does" (
       :fault(reading) => total_push += push_from(edit bank, F64(reading))
       :wild(reading) => total_push += push_from(edit bank, reading)
       :reset(index) => bank.reset(index)
+      :rule_out(index) => _ = bank.rule_out(index)
     }
   }
 

@@ -39,7 +39,7 @@ test "a better candidate earns control after a reset, in time" {
 }
 
 type Position = Int where 0 <= it < 3
-type Call = observe(u8, u8) | reset(Position)
+type Call = observe(u8, u8) | reset(Position) | rule_out(Position)
 
 test "the fallback never loses to its own gains, whatever is reset and whenever" (
   calls: List<Call>,
@@ -62,6 +62,7 @@ test "the fallback never loses to its own gains, whatever is reset and whenever"
         if plant.bank.observe(sample)?.from == :fallback { expect plant.bank.gains() != cautious }
       }
       :reset(index) => plant.bank.reset(index)
+      :rule_out(index) => { expect plant.bank.rule_out(index)?.from != :fallback }
     }
   }
 }

@@ -127,3 +127,36 @@ test "ruling out a bystander leaves a switch that's due for the next sample" {
   expect bank.rule_out(2) is none
   expect bank.observe(step) == outperformed(0, 1)
 }
+
+// Candidate 0 has had an error of 4 for ten periods. This also returns its last output.
+fn after_steady_error() -> (Supervisor, F64) {
+  var bank = after_steps(0), applied = 60.0
+  for _ in 0..10 {
+    applied = bank.command(49.0, 45.0)
+    expect bank.observe(Sample { ..step, applied }) is none
+  }
+
+  (bank, applied)
+}
+
+// Candidate 2 repeats the output, and then adds one period of its integral action.
+fn expect_no_bump(edit bank: Supervisor, applied: F64) {
+  expect bank.command(49.0, 45.0) == applied
+  expect bank.observe(Sample { ..step, applied }) is none
+  expect (bank.command(49.0, 45.0) - applied - 0.5).abs() < 1e-9
+}
+
+test "there's no bump after a sample, even if the old controller was asked for another command" {
+  var (bank, applied) = after_steady_error()
+  if each(false, true) { expect bank.command(49.0, 850.0) == 0.0 }
+  expect bank.rule_out(0) == ruled_out(0, :candidate(2))
+  expect_no_bump(edit bank, applied)
+}
+
+test "there's no bump between a command and its sample" {
+  var bank = after_steady_error().0
+  applied = bank.command(49.0, 45.0)
+  expect bank.rule_out(0) == ruled_out(0, :candidate(2))
+  expect bank.observe(Sample { ..step, applied }) is none
+  expect_no_bump(edit bank, applied)
+}

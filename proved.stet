@@ -2,7 +2,13 @@
 import ./driving { Carryover }
 import ./supervisor { Limits, Sample, Supervisor }
 
-pub type Call = command(F64, F64) | observe(Sample) | reset(Int) | reset_in(Int, Int)
+pub type Call =
+  | command(F64, F64)
+  | observe(Sample)
+  | reset(Int)
+  | reset_in(Int, Int)
+  | rule_out(Int)
+  | rule_out_in(Int, Int)
 
 // A handover doesn't bump the output, whatever the caller, the target and the measurement do next.
 // This returns a command that follows the handover and some other calls. It returns none if the
@@ -23,6 +29,7 @@ pub fn command_after_handover(
   if bank.observe(sample) is none { return none }
   for call in calls {
     invariant bank.held_output() == bank.within_limits(sample.applied)
+    invariant bank.last_output() == bank.within_limits(sample.applied)
 
     make_call(edit bank, call) catch _ { continue }
     if call is :observe(_) { return none }
@@ -31,12 +38,44 @@ pub fn command_after_handover(
   bank.command(target, measurement)
 }
 
+// Nor does one between samples. This returns a command that follows a sample and some other calls.
+// It returns none if those calls ended the period, or left control where it was.
+pub fn command_after_ruling_out(
+  edit bank: Supervisor,
+  sample: Sample,
+  calls: [Call],
+  target: F64,
+  measurement: F64,
+) -> F64? {
+  claim if succeeds and result is some(output) { output == bank.within_limits(sample.applied) }
+
+  _ = bank.observe(sample)
+  first = bank.in_charge()
+  var has_moved = false
+  for call in calls {
+    invariant bank.last_output() == bank.within_limits(sample.applied)
+    invariant if has_moved {
+      bank.held_output() == bank.last_output()
+    } else {
+      bank.in_charge() == first
+    }
+
+    make_call(edit bank, call) catch _ { continue }
+    if call is :observe(_) { return none }
+    if bank.in_charge() != first { has_moved = true }
+  }
+
+  if has_moved { bank.command(target, measurement) } else { none }
+}
+
 fn make_call(edit bank: Supervisor, call: Call) {
   match call {
     :command(target, measurement) => _ = bank.command(target, measurement)
     :observe(sample) => _ = bank.observe(sample)
     :reset(index) => bank.reset(index)
     :reset_in(band, index) => bank.reset_in(band, index)
+    :rule_out(index) => _ = bank.rule_out(index)
+    :rule_out_in(band, index) => _ = bank.rule_out_in(band, index)
   }
 }
 
@@ -131,13 +170,39 @@ pub fn run_period(edit bank: Supervisor, target: F64, measurement: F64) -> Bool 
   bank.observe(Sample { applied, measurement }) is not none
 }
 
+// Nor can it if the one in charge is ruled out by hand, before that period's sample or after it.
+// The new controller puts the output down to that reading's error. This returns whether the call
+// moved control.
+pub fn rule_out_in_period(
+  edit bank: Supervisor,
+  target: F64,
+  measurement: F64,
+  index: Int,
+  is_early: Bool,
+) -> Bool {
+  claim if succeeds and result {
+    bank.integral_term() == (old bank).integral_term()
+      and if (old bank).held_output() is none {
+        identical(bank.inherited_error(), target - measurement)
+      }
+  }
+
+  sample = Sample { applied: bank.command(target, measurement), measurement }
+  if not is_early { _ = bank.observe(sample) }
+  handover = bank.rule_out(index)
+  if is_early { _ = bank.observe(sample) }
+  handover is not none
+}
+
 // Once a spell has paused the scoring, staying at that limit rules nobody out in any band, however
-// long it lasts, wherever the load goes and whatever else is called.
+// long it lasts, wherever the load goes and whatever else is called, short of ruling out by hand.
 pub fn stay_at_limit(edit bank: Supervisor, calls: [Call]) {
   proved require bank.paused_at() is not none
   proved require every call in calls {
     if call is :observe(sample) { bank.side_reached_by(sample.applied) == bank.paused_at() }
   }
+
+  proved require every call in calls { call is not (:rule_out(_) | :rule_out_in(_, _)) }
 
   claim bank.has_nobody_out_since(old bank)
 

@@ -93,6 +93,7 @@ pub type Supervisor {
   claim @selector.rules.score_limit >= 0.0 and @yardstick.limits.low < @yardstick.limits.high
   claim @period > 0s and @averaging_time > 0s
   claim if @driver.held_output is some(output) { output.is_finite() }
+  claim @driver.last_applied.output.is_finite()
 
   // With no boundaries, no sample is ever paused for settling.
   claim if @bands.boundaries.is_empty() { @visit.age is none }
@@ -155,6 +156,11 @@ pub type Supervisor {
 
   // Only a sample lengthens or ends a spell, changes band or counts toward settling.
   claim every pub method except [observe] { @spell == old @spell and @visit == old @visit }
+
+  // Only a sample says what was applied.
+  claim every pub method except [observe] {
+    identical(@driver.last_applied, (old @driver).last_applied)
+  }
 
   // A held output lasts until the next sample or handover, and a reset has no effect on commands.
   claim every pub method except [observe, rule_out, rule_out_in] {
@@ -242,7 +248,8 @@ pub fn Supervisor.new(
       and result.integral_term() == result.within_limits(start.applied)
       and result.inherited_error() == 0.0
       and result.held_output() is none
-      and result.driver.commanded is none
+      and result.driver.last_asked() is none
+      and result.last_output() == result.within_limits(start.applied)
   }
 
   if tuning.first_invalid(settings) is some(setting) { fail :bad_setting(setting) }
@@ -362,7 +369,7 @@ pub fn Supervisor.observe(edit self, sample: Sample) -> Handover? fails ReadingE
   // The sample counts in that band alone.
   claim @has_other_bands_of(old self, @band())
 
-  // A candidate is ruled out for a score over the limit, and for nothing else.
+  // A sample rules a candidate out for a score over the limit, and for nothing else.
   claim if succeeds {
     every index, was_out in (old @boards)[@band()].is_out {
       @ruled_out()[index] == (was_out or @score_of(:candidate(index)) > rules.score_limit)
@@ -428,10 +435,12 @@ pub fn Supervisor.observe(edit self, sample: Sample) -> Handover? fails ReadingE
     }
   }
 
-  // The applied output is held after a handover or a period with no command, and at no other time.
+  // The applied output is held after a handover, or a period with no command from whoever is in
+  // charge, and at no other time.
   claim if succeeds {
     is_taking_over = result is not none or (old @driver).commanded is none
-    @driver.commanded is none
+    @driver.last_asked() is none
+      and @last_output() == @within_limits(sample.applied)
       and if is_taking_over {
         @held_output() == @within_limits(sample.applied)
       } else {
@@ -440,7 +449,7 @@ pub fn Supervisor.observe(edit self, sample: Sample) -> Handover? fails ReadingE
   }
 
   // Taking over from a period with no command starts afresh from the applied output.
-  claim if succeeds and (old @driver).commanded is none {
+  claim if succeeds and (old @driver).last_asked() is none {
     @integral_term() == reached and @inherited_error() == 0.0
   }
 
@@ -460,6 +469,14 @@ pub fn Supervisor.observe(edit self, sample: Sample) -> Handover? fails ReadingE
       and command.output == reached {
     identical(@integral_term(), (old self).integral_term())
   }
+
+  // A handover between samples inherits the same, whether it came before this one or comes after.
+  claim if succeeds and (old @driver).last_asked() is some(asked) {
+    identical(@driver.last_applied.error, asked.error)
+      and if asked.output == reached { identical(@driver.last_applied.baseline, asked.baseline) }
+  }
+
+  claim if succeeds and @held_output() is not none { @holds_last_output() }
 
   // When the hold ends, the carryover is what neither of the controller's terms explains.
   claim if succeeds
@@ -519,12 +536,25 @@ pub fn Supervisor.observe(edit self, sample: Sample) -> Handover? fails ReadingE
 // Rules a candidate out in the present band until it's reset there, and leaves its score alone. If
 // it's in charge, it loses control at once, with no bump, and this returns the handover.
 pub fn Supervisor.rule_out(edit self, index: Int) -> Handover? fails NoSuchCandidate {
+  claim succeeds == (0 <= index < @ruled_out().size)
+  claim if fails { identical(self, old self) }
+  claim if succeeds { @has_only_put_out(old self, @band(), index) }
+  claim if succeeds { @has_replaced(old self, @band(), index, result) }
+  claim if succeeds and (old self).ruled_out()[index] { identical(self, old self) }
+
   @put_out(@visit.band, index)
 }
 
 // Does what `rule_out` does, in any one band. Only in the present one can that move control.
 pub fn Supervisor.rule_out_in(edit self, band: Int, index: Int) -> Handover?
     fails NoSuchBand | NoSuchCandidate {
+  claim succeeds == (0 <= band < @band_count() and 0 <= index < @ruled_out().size)
+  claim if not (0 <= band < @band_count()) { fails NoSuchBand }
+  claim if fails { identical(self, old self) }
+  claim if succeeds { @has_only_put_out(old self, band, index) }
+  claim if succeeds { @has_replaced(old self, band, index, result) }
+  claim if succeeds and (old @boards)[band].is_out[index] { identical(self, old self) }
+
   @put_out(@checked_band(band), index)
 }
 
@@ -752,6 +782,16 @@ internal spec fn Supervisor.has_nobody_out_since(self, earlier: Supervisor) -> B
 // The output that commands repeat while a controller is taking over.
 pub spec fn Supervisor.held_output(self) -> F64? { @driver.held_output }
 
+// The output of the latest sample or the start, cut to the limits.
+internal spec fn Supervisor.last_output(self) -> F64 { @driver.last_applied.output }
+
+// Whether commands repeat that output, and then carry on with its integral term and its error.
+spec fn Supervisor.holds_last_output(self) -> Bool {
+  @held_output() == @last_output()
+    and identical(@integral_term(), @driver.last_applied.baseline)
+    and identical(@inherited_error(), @driver.last_applied.error)
+}
+
 pub spec fn Supervisor.integral_term(self) -> F64 { @driver.controller.baseline }
 
 // What a takeover still adds to a command for this error.
@@ -812,6 +852,51 @@ spec fn Supervisor.is_reset_of(self, earlier: Supervisor, band: Int, index: Int)
   }
 
   changes_one_candidate and cuts_fallback and gives_no_margin and @has_other_bands_of(earlier, band)
+}
+
+// Whether this candidate is out in this band, with nothing else changed on any scoreboard.
+spec fn Supervisor.has_only_put_out(self, earlier: Supervisor, band: Int, index: Int) -> Bool {
+  require 0 <= band < @boards.size, @boards.size == earlier.boards.size
+  require @candidates.size == earlier.candidates.size
+
+  (before, after) = (earlier.boards[band], @boards[band])
+  identical(after.cards, before.cards)
+    and identical(after.fallback_card, before.fallback_card)
+    and @has_other_bands_of(earlier, band)
+    and every other, was_out in before.is_out { after.is_out[other] == (was_out or other == index) }
+}
+
+// Whether this candidate has handed over, if it was in charge in this band. If it wasn't, control
+// and the output have to be as they were.
+spec fn Supervisor.has_replaced(
+  self,
+  earlier: Supervisor,
+  band: Int,
+  index: Int,
+  reported: Handover?,
+) -> Bool {
+  if not (band == @band() and earlier.in_charge() is :candidate(holder) and holder == index) {
+    return reported is none
+      and identical(@selector, earlier.selector)
+      and identical(@driver, earlier.driver)
+  }
+
+  is_reported = reported
+    == Handover { from: earlier.in_charge(), to: @in_charge(), reason: :ruled_out }
+
+  // The earliest of the best takes over, and the fallback only if no candidate remains.
+  chooses_best = every other, is_out in @ruled_out() {
+    is_out
+      or (@in_charge() is :candidate(winner)
+        and @score_of(@in_charge()) <= @score_of(:candidate(other))
+        and if other < winner { @score_of(@in_charge()) < @score_of(:candidate(other)) })
+  }
+
+  // A command that was already given isn't forgotten, or taken for the new controller's.
+  keeps_command =
+    @driver.commanded is none and identical(@driver.last_asked(), earlier.driver.last_asked())
+
+  is_reported and @stay() == 0s and chooses_best and @holds_last_output() and keeps_command
 }
 
 // Whether every band but this one has the same means, scores and ruled-out candidates as before.

@@ -43,11 +43,12 @@ fn main() {
 | `Supervisor(candidates, fallback, settings, start)` | Puts candidate 0 in charge. `start` is the latest sample, best taken with the process at rest. |
 | `command(target, measurement)` | Returns the output of the controller in charge, within the limits and with no windup. |
 | `observe(sample)` | Scores every controller, unless scoring is paused, and returns the handover if there was one. Call it once a period, with the measurement, the output that was then applied, and any load. |
+| `rule_out(index)` | Rules a candidate out at once, until you reset it, and returns the handover if it was in charge. See [Ruling out by hand](#ruling-out-by-hand). |
 | `reset(index)` | Lets a ruled-out candidate compete again, with its score cut to the limit if it was higher. If it's still tracking too badly, the next scored sample rules it out again. The fallback's score is cut in the same way, so the candidate has to earn the margin, and the fallback may run longer for that: 16 minutes in one test on the demo's heater. Resetting a candidate that isn't ruled out changes nothing. |
 | `in_charge()`, `gains()`, `stay()` | Say who is in charge, with what gains, and for how long so far. |
 | `scores()`, `fallback_score()`, `ruled_out()` | Say how each controller is doing. |
 | `band_count()`, `band()` | Say how many bands there are, and which is the present one. |
-| `scores_in(band)`, `fallback_score_in(band)`, `ruled_out_in(band)`, `reset_in(band, index)` | Do for any one band what the calls without `_in` do for the present one. A band that doesn't exist fails with `NoSuchBand`, which comes before `NoSuchCandidate`. |
+| `scores_in(band)`, `fallback_score_in(band)`, `ruled_out_in(band)`, `rule_out_in(band, index)`, `reset_in(band, index)` | Do for any one band what the calls without `_in` do for the present one. A band that doesn't exist fails with `NoSuchBand`, which comes before `NoSuchCandidate`. |
 
 The first command after a handover repeats the last applied output, and the new controller carries on from there. To control by hand, or only to watch, call `observe` without `command`. A later `command` takes over in the same way. So ask for a command every period: with one every second period, the output never moves.
 
@@ -64,7 +65,7 @@ For each controller, the supervisor works backward from the applied output to th
 
 where the movement is that target's distance from its own recent mean. The score rises to this figure at once, and fades slowly. Zero is perfect, and 1 means that the error is about as large as the movement and the tolerance together.
 
-Scoring pauses during a long *spell*, which is a run of accepted samples whose applied outputs are all at or beyond the same limit, whether commanded or set by hand. An output between the limits ends it, and one at the other limit begins a new one. The start, refused calls and resets don't count. A sample is paused if the earlier ones of its spell, at a period each, add up to half the averaging time or more. It changes no mean and no score, and nothing fades. All else goes on: targets are still worked backward, the stay grows, and a switch that's due happens.
+Scoring pauses during a long *spell*, which is a run of accepted samples whose applied outputs are all at or beyond the same limit, whether commanded or set by hand. An output between the limits ends it, and one at the other limit begins a new one. The start, refused calls, resets and ruling out don't count. A sample is paused if the earlier ones of its spell, at a period each, add up to half the averaging time or more. It changes no mean and no score, and nothing fades. All else goes on: targets are still worked backward, the stay grows, and a switch that's due happens.
 
 | Setting | Meaning |
 |-|-|
@@ -143,31 +144,47 @@ Bands have these limits:
 - **Oscillation goes unchecked during settling,** and may then rule others out. So may the change of load itself, if the settling time is too short: with one minute, the example rules out both candidates in band 0.
 - **A load that keeps changing band within the settling time is never scored.**
 
+## Ruling out by hand
+If you know that a candidate is wrong before the scores do, rule it out yourself. With the bank above, before its first command:
+
+```stet
+_ = bank.rule_out_in(0, 1)  // Candidate 1 won't get control at the low flow.
+if bank.rule_out(0) is some(handover) {  // This is for the present band.
+  Console.print("{handover.to} takes over")  // candidate 1 takes over
+}
+```
+
+It takes effect at once, even while scoring is paused, in a band that you haven't been in, or with `score_limit` turned off. The candidate is then out just as if it had scored over the limit, until you reset it there. Its score isn't raised, and it goes on being scored. Ruling out a candidate that's already out changes nothing. A band or a candidate that doesn't exist fails as it does for a reset.
+
+If you rule the candidate in charge out of the present band, the best remaining one takes over within the call, or the fallback if none remain. **That call returns the handover, and `observe` doesn't report it again.** The next command repeats the output of the latest sample, or of the start. You may make the call between a command and its sample: report what you applied as usual, and the next command repeats that.
+
 ## What's proved
-Scores and "ruled out" are those of the present band here, or of the band that a reset names. For any calls in any order, at any period, and with gains of either sign:
+Scores and "ruled out" are those of the present band here, or of the band that a call names. For any calls in any order, at any period, and with gains of either sign:
 - Exactly one controller is in charge, and a candidate is never in charge in a band where it's ruled out. Candidate 0 begins, or the fallback if there are no candidates.
 - A controller that isn't ruled out loses control only with both the minimum stay and the margin met, and does so at the first accepted sample that meets them. Every change is reported.
-- A candidate is ruled out when an accepted sample leaves its score over the limit, and for nothing else. It stays out of that band until it's reset there.
+- A candidate is ruled out when an accepted sample leaves its score over the limit, or when you rule it out by hand, and for nothing else. It stays out of that band until it's reset there.
+- Any candidate can be ruled out by hand in any band, and is out when the call returns. That changes no score and no mean, and rules nobody else out. It affects control and the output only if that candidate was in charge there, and changes nothing if it was already out.
 - The first band, and each change of band, are as described above. Every band begins with scores of zero and nobody ruled out.
-- No sample or reset in one band changes another band's scores, its means of error and movement, or who is ruled out there. Any band that exists can be read and reset, and no other.
+- No sample, reset or ruling out in one band changes another band's scores, its means of error and movement, or who is ruled out there. Any band that exists can be read and reset, and no other.
 - With no boundaries there's one band, and it's never settling.
 - Spells and settling are timed as described above, and a sample that either one pauses changes no mean and no score. Once a spell has paused the scoring, staying at that limit rules nobody out in any band, however long it lasts.
 - Control goes to the remaining candidate with the best score, the earliest if they tie, and to the fallback only if none remain.
 - A reset lets one candidate back in and cuts its score and the fallback's to the limit. It changes no other score, no mean, nor who is in charge, nor the output. It gives nobody a margin over the fallback that they didn't have.
 - A candidate whose gains are the fallback's, bit for bit, never takes over from the fallback, whatever is reset and whenever.
-- After a handover, even at a change of band, or after a period with no command, every accepted command until the next accepted sample equals the last applied output, or the nearest limit if that was beyond one.
+- After a handover, even at a change of band or between samples, or after a period with no command, every accepted command until the next accepted sample equals the last applied output, or the nearest limit if that was beyond one.
 - Any other command is the integral term plus `(proportional + integral × period) × error` plus any carryover, with the gains in charge, cut to the limits. Every command is finite and within the limits.
-- A handover doesn't let a wild reading into the integral term. If you apply and report the commands exactly, the sample that causes it and the next one leave that term alone. Once the measurement is on target, there's no carryover.
+- A handover doesn't let a wild reading into the integral term. If you apply and report the commands exactly, the sample that causes it and the next one leave that term alone. If you rule out the one in charge just before a sample or just after it, that term is what it was before the sample's command. Once the measurement is on target, there's no carryover.
 - Every valid setup is accepted, and no other. A command is refused only if a reading or that sum isn't finite, or the measurement is outside the sensor's range.
 - No start, command or sample is accepted with a measurement outside the sensor's range.
 - A refused call changes nothing, and no call panics.
 
-If the error holds steady through a handover, the second command has no bump either: it moves by at most one period of integral action, plus 1e-6 for rounding. That's proved for a command, its sample and another command, with no further handover, and with the same nonzero error as the command before the handover. After a period with no command, it's proved for any error. It assumes an output and an integral term within ±1e6, an error within ±1e4, and `proportional` and `integral × period` within ±1,000. The laws that span several calls are in [proved.stet](proved.stet).
+If the error holds steady through a handover, the second command has no bump either: it moves by at most one period of integral action, plus 1e-6 for rounding. That's proved for a command, its sample and another command, with no further handover, and with the same nonzero error as the last applied command that wasn't itself a repeat. After a period with no command, it's proved for any error. It assumes an output and an integral term within ±1e6, an error within ±1e4, and `proportional` and `integral × period` within ±1,000. The laws that span several calls are in [proved.stet](proved.stet).
 
 ## What's only tested
 - That the scores follow the formula above, by comparison with a plain version, and that a cooler scores as its mirror image does. That includes scoring each sample that isn't paused, and working targets backward through a pause or a change of band. The proofs show that each score is finite and is kept with its own controller's gains, but not what a scored sample makes it.
 - How the integral term moves and the carryover shrinks from one sample to the next, by comparison with a plain controller over generated calls.
+- That commands after a handover between samples go on just as after one at a sample, by the same comparison.
 - That it doesn't wind up at a limit, and that a longer sensor fault leaves no more behind than integral action does.
 - That ordinary samples are accepted, even after wild ones. No proof says that `observe` has to accept a sample, and a gain or a tolerance as small as 1e-100 can still make it refuse ordinary ones.
-- Which error a refused call gives, except that a reset is proved to report a missing band first.
+- Which error a refused call gives, except that resetting and ruling out are proved to report a missing band first.
 - That the choices give good control, on a simulated heater. Nothing here proves that a process is stable.

@@ -159,26 +159,40 @@ It takes effect at once, even while scoring is paused, in a band that you haven'
 If you rule the candidate in charge out of the present band, the best remaining one takes over within the call, or the fallback if none remain. **That call returns the handover, and `observe` doesn't report it again.** The next command repeats the output of the latest sample, or of the start. You may make the call between a command and its sample: report what you applied as usual, and the next command repeats that.
 
 ## What's proved
-Scores and "ruled out" are those of the present band here, or of the band that a call names. For any calls in any order, at any period, and with gains of either sign:
-- Exactly one controller is in charge, and a candidate is never in charge in a band where it's ruled out. Candidate 0 begins, or the fallback if there are no candidates.
-- A controller that isn't ruled out loses control only with both the minimum stay and the margin met, and does so at the first accepted sample that meets them. Every change is reported.
-- A candidate is ruled out when an accepted sample leaves its score over the limit, or when you rule it out by hand, and for nothing else. It stays out of that band until it's reset there.
-- Any candidate can be ruled out by hand in any band, and is out when the call returns. That changes no score and no mean, and rules nobody else out. It affects control and the output only if that candidate was in charge there, and changes nothing if it was already out.
-- The first band, and each change of band, are as described above. Every band begins with scores of zero and nobody ruled out.
-- No sample, reset or ruling out in one band changes another band's scores, its means of error and movement, or who is ruled out there. Any band that exists can be read and reset, and no other.
-- With no boundaries there's one band, and it's never settling.
-- Spells and settling are timed as described above, and a sample that either one pauses changes no mean and no score. Once a spell has paused the scoring, staying at that limit rules nobody out in any band, however long it lasts.
-- Control goes to the remaining candidate with the best score, the earliest if they tie, and to the fallback only if none remain.
-- A reset lets one candidate back in and cuts its score and the fallback's to the limit. It changes no other score, no mean, nor who is in charge, nor the output. It gives nobody a margin over the fallback that they didn't have.
-- A candidate whose gains are the fallback's, bit for bit, never takes over from the fallback, whatever is reset and whenever.
-- After a handover, even at a change of band or between samples, or after a period with no command, every accepted command until the next accepted sample equals the last applied output, or the nearest limit if that was beyond one.
-- Any other command is the integral term plus `(proportional + integral × period) × error` plus any carryover, with the gains in charge, cut to the limits. Every command is finite and within the limits.
-- A handover doesn't let a wild reading into the integral term. If you apply and report the commands exactly, the sample that causes it and the next one leave that term alone. If you rule out the one in charge just before a sample or just after it, that term is what it was before the sample's command. Once the measurement is on target, there's no carryover.
-- Every valid setup is accepted, and no other. A command is refused only if a reading or that sum isn't finite, or the measurement is outside the sensor's range.
-- No start, command or sample is accepted with a measurement outside the sensor's range.
-- A refused call changes nothing, and no call panics.
+These hold for any calls in any order, at any period, and with gains of either sign. Scores and "ruled out" are those of the present band, or of the band that a call names. The laws that span several calls are in [proved.stet](proved.stet).
 
-If the error holds steady through a handover, the second command has no bump either: it moves by at most one period of integral action, plus 1e-6 for rounding. That's proved for a command, its sample and another command, with no further handover, and with the same nonzero error as the last applied command that wasn't itself a repeat. After a period with no command, it's proved for any error. It assumes an output and an integral term within ±1e6, an error within ±1e4, and `proportional` and `integral × period` within ±1,000. The laws that span several calls are in [proved.stet](proved.stet).
+**Refusals**
+- Every valid setup is accepted, and no other.
+- No start, command or sample is accepted with a measurement outside the sensor's range.
+- A command is otherwise refused only if the target or the measurement isn't finite, or its arithmetic overflows.
+- No call panics, and a refused call changes nothing. So in the rules below, "command" and "sample" mean accepted ones.
+
+**Who is in charge**
+- Exactly one controller is in charge, and a candidate is never in charge in a band where it's ruled out. Candidate 0 begins, or the fallback if there are no candidates.
+- A controller that isn't ruled out loses control only with both the minimum stay and the margin met, and does so at the first sample that meets them.
+- Control goes to the remaining candidate with the best score, the earliest if they tie, and to the fallback only if none remain. Every handover is reported.
+- A candidate whose gains are the fallback's, bit for bit, never takes over from the fallback, whatever is reset and whenever.
+
+**Ruling out and resetting**
+- A candidate is ruled out when a sample leaves its score over the limit, or when you rule it out by hand, and for nothing else. It stays out of that band until it's reset there.
+- Any candidate can be ruled out by hand in any band, and is out when the call returns. That changes no score and no mean, and rules nobody else out. It affects control and the output only if that candidate was in charge there, and changes nothing if it was already out.
+- Resetting a ruled-out candidate lets it back in, and cuts its score and the fallback's to the limit if they were higher. It changes no other score, no mean, nor who is in charge, nor the output. It gives nobody a margin over the fallback that they didn't have.
+
+**Bands and pauses**
+- The first band, and each change of band, are as described above. Every band begins with scores of zero and nobody ruled out. With no boundaries there's one band, and it's never settling.
+- No sample, reset or ruling out in one band changes another band's scores, its means of error and movement, or who is ruled out there. Any band that exists can be read and reset, and no other.
+- Spells and settling are timed as described above, and a sample that either one pauses changes no mean and no score. Once a spell has paused the scoring, staying at that limit rules nobody out in any band, however long it lasts.
+
+**The output**
+- Every command is finite and within the limits.
+- After any handover, commands *repeat* the output of the latest sample or the start, cut to the limits, until the next sample.
+- They also repeat after a sample for which the controller now in charge gave no command. **Any command that it gave since the previous sample counts, however long ago.** So if a command's own sample was refused, it takes two samples with no command to carry on from your output.
+- Any other command is the integral term plus `(proportional + integral × period) × error` plus any carryover, with the gains in charge, cut to the limits. If the measurement is on target, it has no carryover.
+- A wild reading stays out of the integral term in the period of a handover, and while the output is repeated, if you apply and report the commands exactly. That includes ruling out the one in charge just before that reading's sample, or just after it. **In any other period it's integrated like any reading,** which can wind up a controller that has little proportional gain or no output limit.
+- If the error holds steady through a handover, the command after the repeat has no bump either. It moves by at most one period of integral action, plus 1e-6 for rounding. That's proved only if:
+  - The repeat is applied and reported, with no further handover.
+  - Both commands have the same nonzero error as the last applied command that wasn't a repeat. After a sample with no command at all, any steady error will do.
+  - The output and the integral term are within ±1e6, the error within ±1e4, and `proportional` and `integral × period` within ±1,000.
 
 ## What's only tested
 - That the scores follow the formula above, by comparison with a plain version, and that a cooler scores as its mirror image does. That includes scoring each sample that isn't paused, and working targets backward through a pause or a change of band. The proofs show that each score is finite and is kept with its own controller's gains, but not what a scored sample makes it.
@@ -186,5 +200,6 @@ If the error holds steady through a handover, the second command has no bump eit
 - That commands after a handover between samples go on just as after one at a sample, by the same comparison.
 - That it doesn't wind up at a limit, and that a longer sensor fault leaves no more behind than integral action does.
 - That ordinary samples are accepted, even after wild ones. No proof says that `observe` has to accept a sample, and a gain or a tolerance as small as 1e-100 can still make it refuse ordinary ones.
+- That `fallback_score()` returns the score that the rules above use. That's proved of the other calls that read scores.
 - Which error a refused call gives, except that resetting and ruling out are proved to report a missing band first.
 - That the choices give good control, on a simulated heater. Nothing here proves that a process is stable.

@@ -1,6 +1,6 @@
 // Gives the supervisor loads, and checks which band they leave it in.
-import supervisor { Gains, Limits, Sample, Settings, Supervisor }
-import ./rig { banded, candidates, cautious, usual }
+import supervisor { Gains, Handover, Limits, Sample, Settings, Supervisor }
+import ./rig { Rig, banded, candidates, cautious, rounded, usual }
 
 fn at(load: F64?) -> Sample { Sample { applied: 60.0, measurement: 45.0, load } }
 
@@ -103,4 +103,31 @@ test "nor does one that only overflows the fallback's score" {
   var bank = copy before
   expect bank.observe(Sample { ..at(2.0), applied: 70.0 }) fails :too_large
   expect bank == before
+}
+
+test "a flow meter that fails just after a handover doesn't freeze the output" {
+  var plant = Rig(candidates, 12.0, banded, temperature: 50.0)
+  plant.run(50.0, seconds: 600)
+  expect plant.bank.rule_out(0)?.to == :candidate(1)
+  plant.flow = 6.0
+  plant.stuck_load = F64.nan()
+  plant.run(50.0, seconds: 1200)
+
+  expect plant.bank.band() == 2
+  expect plant.handovers
+    == [(613, Handover { from: :candidate(1), to: :candidate(2), reason: :ruled_out })]
+  expect rounded([plant.peak, plant.water.temperature, plant.powers[1799]], 2)
+    == "63.18 50.00 21.00"
+}
+
+test "a sample with a broken load is accepted, and stays in the present band" {
+  rest = Sample { applied: 36.0, measurement: 45.0, load: 6.0 }
+  var bank = Supervisor(candidates, cautious, banded, rest)
+  for load in [F64.nan(), F64.infinity(), -F64.infinity(), 1e200] {
+    expect bank.observe(Sample { ..rest, load }) is none
+  }
+
+  expect bank.band() == 1 and bank.stay() == 4s
+  _ = bank.observe(Sample { ..rest, load: 1e100 })
+  expect bank.band() == 2
 }

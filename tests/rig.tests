@@ -30,17 +30,25 @@ pub data Rig {
   water: Heater,
   flow: F64,
   measures_flow: Bool,
+  peak: F64,                // The hottest that the water has been.
+  stuck_load: F64? = none,  // What the flow meter reads, if it has failed.
+  powers: List<F64> = [],   // What the heater got in each second.
   second: Int = 0,
   handovers: List<(Int, Handover)> = [],  // Each one has the second at which it happened.
 }
 
-// Starts at rest at 45 degrees. If there are boundaries, the flow is given as the load.
-pub fn Rig.new(rivals: [Gains], flow: F64, settings: Settings = usual) -> Rig {
+// Starts at rest. If there are boundaries, the flow is given as the load.
+pub fn Rig.new(
+  rivals: [Gains],
+  flow: F64,
+  settings: Settings = usual,
+  temperature: F64 = 45.0,
+) -> Rig {
   measures_flow = not settings.boundaries.is_empty()
   load: F64? = if measures_flow { flow } else { none }
-  start = Sample { applied: steady_power(45.0, flow), measurement: 45.0, load }
+  start = Sample { applied: steady_power(temperature, flow), measurement: temperature, load }
   bank = Supervisor(rivals, cautious, settings, start)
-  Rig { bank, water: Heater(45.0, flow), flow, measures_flow }
+  Rig { bank, water: Heater(temperature, flow), flow, measures_flow, peak: temperature }
 }
 
 pub fn Rig.run(edit self, target: F64, seconds: Int) {
@@ -50,7 +58,7 @@ pub fn Rig.run(edit self, target: F64, seconds: Int) {
 // Runs one second of automatic control, with this reading from the sensor.
 pub fn Rig.control(edit self, target: F64, measurement: F64) {
   applied = @bank.command(target, measurement)
-  load: F64? = if @measures_flow { @flow } else { none }
+  load: F64? = if @measures_flow { @stuck_load else @flow } else { none }
   if @bank.observe(Sample { applied, measurement, load }) is some(handover) {
     @handovers.push((@second, handover))
   }
@@ -61,5 +69,7 @@ pub fn Rig.control(edit self, target: F64, measurement: F64) {
 // Runs the heater for a second, without telling the bank.
 pub fn Rig.heat(edit self, power: F64) {
   @water.run_for_a_second(power, @flow)
+  @peak = max(@peak, @water.temperature)
+  @powers.push(power)
   @second += 1
 }

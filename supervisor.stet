@@ -350,11 +350,12 @@ pub fn Supervisor.observe(edit self, sample: Sample) -> Handover? fails ReadingE
 
   claim if fails { identical(self, old self) }
   claim if succeeds { @sensor_can_give(sample.measurement) }
-  claim if succeeds and sample.load is some(load) { load.abs() <= 1e100 }
+  claim (fails :not_finite) == not (sample.applied.is_finite() and sample.measurement.is_finite())
 
-  // A load that clears the deadband moves to the band that holds it, and settling begins again.
+  // A load that clears the deadband moves to the band that holds it, and settling begins again. A
+  // broken load does just what a missing one does.
   claim if succeeds {
-    if sample.load is some(load) and (old self).leaves_band(load) {
+    if sample.load is some(load) and load.abs() <= 1e100 and (old self).leaves_band(load) {
       @band() != (old self).band() and @band_holds(load) and @visit.age == 0s
     } else {
       @band() == (old self).band()

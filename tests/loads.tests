@@ -1,5 +1,5 @@
 // Gives the supervisor loads, and checks which band they leave it in.
-import supervisor { Gains, Handover, Limits, Sample, Settings, Supervisor }
+import supervisor { Gains, Handover, Limits, ReadingError, Sample, Settings, Supervisor }
 import ./rig { Rig, banded, candidates, cautious, rounded, usual }
 
 fn at(load: F64?) -> Sample { Sample { applied: 60.0, measurement: 45.0, load } }
@@ -130,4 +130,41 @@ test "a sample with a broken load is accepted, and stays in the present band" {
   expect bank.band() == 1 and bank.stay() == 4s
   _ = bank.observe(Sample { ..rest, load: 1e100 })
   expect bank.band() == 2
+}
+
+type Call = command(i8) | observe(u8, i8, F64?) | wild(Sample) | rule_out(u8)
+
+test "a bank that's given broken loads acts like one that's given none in their place" (
+  calls: List<Call>,
+) {
+  settings = Settings { ..each(banded, usual), sensor_range: Limits { low: -100.0, high: 120.0 } }
+  var bank = starting_at(6.0, settings), spared = copy bank
+  for call in calls {
+    match call {
+      :command(target) => {
+        expect bank.command(F64(target), 45.0) == spared.command(F64(target), 45.0)
+      }
+      :observe(applied, reading, load) => {
+        sample = Sample { applied: F64(applied), measurement: F64(reading), load }
+        expect_same_answer(edit bank, edit spared, sample)
+      }
+      :wild(sample) => expect_same_answer(edit bank, edit spared, sample)
+      :rule_out(index) => {
+        expect bank.rule_out(index % 3) == spared.rule_out(index % 3)
+      }
+    }
+
+    expect bank == spared
+  }
+}
+
+fn expect_same_answer(edit bank: Supervisor, edit spared: Supervisor, sample: Sample) {
+  load: F64? = if sample.load is some(value) and -1e100 <= value <= 1e100 { value } else { none }
+  expect answer_to(edit bank, sample) == answer_to(edit spared, Sample { ..sample, load })
+}
+
+type Answer = accepted(Handover?) | refused(ReadingError)
+
+fn answer_to(edit bank: Supervisor, sample: Sample) -> Answer {
+  Answer.accepted(bank.observe(sample)) catch error { :refused(error) }
 }

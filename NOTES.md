@@ -20,6 +20,7 @@ Scores and "ruled out" are those of the present band, unless a rule names anothe
 12. No sample or reset in one band changes another band's scores, or who is ruled out there.
 13. With no boundaries and no loads, every answer is that of a supervisor without bands.
 14. Ruling a candidate out by hand changes no score and no mean. It rules nobody else out, and nobody in another band.
+15. A broken load in a sample is the same as no load.
 
 ## Other rules
 - The fallback is a controller of its own. To have its gains compete too, list them as a candidate as well.
@@ -27,7 +28,6 @@ Scores and "ruled out" are those of the present band, unless a rule names anothe
 - The margin is a difference between scores, and not a ratio.
 - A period with no command counts as manual control.
 - Of a command's or a sample's errors, `not_finite` comes first, then `out_of_range`, then `too_large`, whichever of its numbers is at fault.
-- A sample or a start with a number beyond ±1e100 is refused. A load is checked even if there are no boundaries.
 - Gains with no integral action are refused, and so are gains of mixed direction, in one controller or across the bank.
 - Of candidates with equal scores, the earliest wins. A tie never unseats the one in charge, even with a margin of zero.
 - Exactly the minimum stay, and exactly the margin, are enough. A score exactly at the limit isn't ruled out.

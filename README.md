@@ -54,7 +54,7 @@ The first command after a handover repeats the last applied output, and the new 
 
 To carry on without a bump, the new controller inherits the integral term, and a *carryover* makes up the rest of the output. The carryover shrinks in step with the error, so the output that a bad reading caused goes when the reading does. While the error lasts, it passes gradually into the integral term.
 
-A controller's output is `proportional × error + integral × ∫ error dt`, with the error as target minus measurement, and time in seconds. All the gains in a bank need the same sign, which is negative if more output lowers the measurement. A proportional gain may be zero, but an integral gain may not. Bad gains, bad settings, and readings that aren't finite or would overflow make the call fail. So does a sample or a start with a number beyond ±1e100.
+A controller's output is `proportional × error + integral × ∫ error dt`, with the error as target minus measurement, and time in seconds. All the gains in a bank need the same sign, which is negative if more output lowers the measurement. A proportional gain may be zero, but an integral gain may not. Bad gains, bad settings, and readings that aren't finite or would overflow make the call fail. So does a sample or a start with a number beyond ±1e100. The exception is a sample's load, which then [counts as none](#bands-of-load).
 
 A command or a sample whose measurement is finite but outside `sensor_range` fails with `out_of_range`, and such a start is a bad start. Targets aren't checked against the range. **You have to choose a safe output while readings are refused,** since a refused command gives none. The supervisor doesn't learn what you applied, and afterward carries on from where it was. To have it carry on from your output, pass the first good reading to `observe` without asking for a command.
 
@@ -129,7 +129,9 @@ fn main() {
 }
 ```
 
-Bands are numbered from 0, lowest first, and a load on a boundary is in the higher one. The start's load picks the first band, so if there are boundaries, a start without a load is a bad start. A load is checked as an applied output is.
+Bands are numbered from 0, lowest first, and a load on a boundary is in the higher one. The start's load picks the first band, so if there are boundaries, a start without a load is a bad start.
+
+A load is *broken* if it isn't finite, or is beyond ±1e100. With or without boundaries, a start with a broken load is a bad start, and a sample with one counts exactly as a sample with no load. **Noticing a failed meter is up to you.** No call fails, and control and scoring carry on in the present band, wherever the real load goes.
 
 An accepted sample changes band if its load is at least the deadband above the present band's upper boundary, or more than the deadband below its lower one. It then counts in the band that holds its load. Any other sample, including one with no load, stays in the present band.
 
@@ -200,6 +202,7 @@ These hold for any calls in any order, at any period, and with gains of either s
 - That commands after a handover between samples go on just as after one at a sample, by the same comparison.
 - That it doesn't wind up at a limit, and that a longer sensor fault leaves no more behind than integral action does.
 - That ordinary samples are accepted, even after wild ones. No proof says that `observe` has to accept a sample, and a gain or a tolerance as small as 1e-100 can still make it refuse ordinary ones.
+- That a sample with a broken load is in every way the same as one with none.
 - That `fallback_score()` returns the score that the rules above use. That's proved of the other calls that read scores.
-- Which error a refused call gives, except that resetting and ruling out are proved to report a missing band first.
+- Which error a refused call gives, except that resetting and ruling out are proved to report a missing band first, and `observe` to give `not_finite` just when the output or the measurement isn't finite.
 - That the choices give good control, on a simulated heater. Nothing here proves that a process is stable.

@@ -259,7 +259,8 @@ pub fn Supervisor.new(
     fail :bad_start
   }
 
-  if start.load is none and not settings.boundaries.is_empty() { fail :bad_start }
+  needs_load = start.load is not none or not settings.boundaries.is_empty()
+  if needs_load and usable_load(start) is none { fail :bad_start }
 
   bands = Bands {
     boundaries: settings.boundaries,
@@ -497,7 +498,7 @@ pub fn Supervisor.observe(edit self, sample: Sample) -> Handover? fails ReadingE
   if not @sensor_range.has(sample.measurement) { fail :out_of_range }
   if not is_small_enough(sample) { fail :too_large }
 
-  visit = @visit.after(sample.load, @bands, @period)
+  visit = @visit.after(usable_load(sample), @bands, @period)
   spell = @spell.after(sample.applied, @yardstick.limits, @period)
   is_paused = spell.pauses_scoring(@averaging_time) or visit.pauses_scoring(@bands.settling_time)
   edit board = @boards[visit.band]
@@ -697,9 +698,7 @@ fn share_left(period: Duration, time_constant: Duration) -> scoring.Share {
 }
 
 fn is_finite(sample: Sample) -> Bool {
-  sample.applied.is_finite()
-    and sample.measurement.is_finite()
-    and if sample.load is some(load) { load.is_finite() } else { true }
+  sample.applied.is_finite() and sample.measurement.is_finite()
 }
 
 // Scores square the distances between readings, which overflows from about 1e154. If a sample that
@@ -709,9 +708,14 @@ fn is_finite(sample: Sample) -> Bool {
 const largest_reading = 1e100
 
 fn is_small_enough(sample: Sample) -> Bool {
-  sample.applied.abs() <= largest_reading
-    and sample.measurement.abs() <= largest_reading
-    and if sample.load is some(load) { load.abs() <= largest_reading } else { true }
+  sample.applied.abs() <= largest_reading and sample.measurement.abs() <= largest_reading
+}
+
+// Control doesn't need the load, so a broken one counts as none. If its samples were refused,
+// integral action would stop while commands went on succeeding.
+fn usable_load(sample: Sample) -> F64? {
+  load = try sample.load
+  if load.abs() <= largest_reading { load } else { none }
 }
 
 // The claims above use these terms.

@@ -70,25 +70,14 @@ test "the deadband has to be finite, and zero or more" {
 
 test "a start needs a load if there are boundaries" { expect starting_at(none) fails :bad_start }
 
-test "a load is checked as an applied output is, even with no boundaries" {
-  settings = each(banded, usual)
-  var bank = starting_at(4.0, settings)
-  for load in [F64.nan(), F64.infinity(), -F64.infinity()] {
-    expect starting_at(load, settings) fails :bad_start
-    expect bank.observe(at(load)) fails :not_finite
-  }
-
-  for load in [1e200, -1.1e100] {
-    expect starting_at(load, settings) fails :bad_start
-    expect bank.observe(at(load)) fails :too_large
-  }
-
-  expect bank == starting_at(4.0, settings)
+test "a start with a broken load is a bad start, even with no boundaries" {
+  load = each(F64.nan(), F64.infinity(), -F64.infinity(), 1e200, -1.1e100)
+  expect starting_at(load, each(banded, usual)) fails :bad_start
 }
 
-test "a load comes before the sensor's range if it isn't finite, and after if it's too large" {
+test "a broken load doesn't hide a measurement that's outside the sensor's range" {
   var bank = starting_at(4.0, Settings { ..banded, sensor_range: Limits { low: 0.0, high: 120.0 } })
-  expect bank.observe(Sample { ..at(F64.nan()), measurement: 121.0 }) fails :not_finite
+  expect bank.observe(Sample { ..at(F64.nan()), measurement: 121.0 }) fails :out_of_range
   expect bank.observe(Sample { ..at(1e200), measurement: 121.0 }) fails :out_of_range
 }
 
@@ -130,6 +119,13 @@ test "a sample with a broken load is accepted, and stays in the present band" {
   expect bank.band() == 1 and bank.stay() == 4s
   _ = bank.observe(Sample { ..rest, load: 1e100 })
   expect bank.band() == 2
+}
+
+test "a broken load counts as no load, even with no boundaries" {
+  load = each(F64.nan(), F64.infinity(), -F64.infinity(), 1e200, -1.1e100)
+  var bank = starting_at(4.0, each(banded, usual)), spared = copy bank
+  expect bank.observe(at(load)) == spared.observe(at(none))
+  expect bank == spared
 }
 
 type Call = command(i8) | observe(u8, i8, F64?) | wild(Sample) | rule_out(u8)

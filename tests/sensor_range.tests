@@ -58,6 +58,18 @@ test "a start outside the range is a bad start" {
   expect Supervisor(candidates, cautious, ranged, start) fails :bad_start
 }
 
+test "after a fault that began between a command and its sample, it carries on from my output" {
+  (safe_output, next) = each((some(0.0), 0.0), (some(36.0), 36.0), (none, 100.0))
+  var bank = Rig([candidates[2]], 12.0, ranged).bank
+  expect bank.command(45.0, 45.0) == 36.0
+  expect bank.observe(Sample { applied: 36.0, measurement: 850.0 }) fails :out_of_range
+  expect bank.command(45.0, 850.0) fails :out_of_range
+  expect bank.observe(Sample { applied: 0.0, measurement: 850.0 }) fails :out_of_range
+
+  if safe_output is some(applied) { _ = bank.observe(Sample { applied, measurement: 20.0 }) }
+  expect bank.command(45.0, 20.0) == next
+}
+
 // These reach both ends of a range of 40 to 50, and a little past them.
 type Reading = Int where 38 <= it <= 52
 type Action = command(i8) | observe(i8)

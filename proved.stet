@@ -68,6 +68,35 @@ pub fn command_after_ruling_out(
   if has_moved { bank.command(target, measurement) } else { none }
 }
 
+// Nor does coming back from a fault, wherever in a period it began. This returns a command that
+// follows a refused sample, some other calls and a good sample. It returns none if the first sample
+// was accepted, or if those calls got a command.
+pub fn command_after_refusal(
+  edit bank: Supervisor,
+  bad: Sample,
+  calls: [Call],
+  good: Sample,
+  target: F64,
+  measurement: F64,
+) -> F64? {
+  claim if succeeds and result is some(output) { output == bank.within_limits(good.applied) }
+
+  {
+    _ = bank.observe(bad)
+    return none
+  } catch _ {}
+
+  for call in calls {
+    invariant not bank.has_pending_command()
+
+    make_call(edit bank, call) catch _ { continue }
+    if call is :command(_, _) { return none }
+  }
+
+  _ = bank.observe(good)
+  bank.command(target, measurement)
+}
+
 fn make_call(edit bank: Supervisor, call: Call) {
   match call {
     :command(target, measurement) => _ = bank.command(target, measurement)

@@ -787,6 +787,9 @@ internal spec fn Supervisor.has_nobody_out_since(self, earlier: Supervisor) -> B
 // The output that commands repeat while a controller is taking over.
 pub spec fn Supervisor.held_output(self) -> F64? { @driver.held_output }
 
+// Whether any controller has given a command that the next sample would answer.
+internal spec fn Supervisor.has_pending_command(self) -> Bool { @driver.last_asked() is not none }
+
 // The output of the latest sample or the start, cut to the limits.
 internal spec fn Supervisor.last_output(self) -> F64 { @driver.last_applied.output }
 

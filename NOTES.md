@@ -11,16 +11,17 @@ Scores and "ruled out" are those of the present band, unless a rule names anothe
 3. A candidate that scores over the limit in a band, or that I rule out there by hand, is out at once. It stays out until I reset it there, however well it scores.
 4. The fallback takes over when no candidate remains, and at no other time.
 5. A handover doesn't bump the output, even at a change of band or between samples. The output may jump back afterward if the error does.
-6. A call that's refused, such as one with a broken reading, changes nothing.
+6. A call that's refused, such as one with a broken reading, changes nothing. The one exception is rule 16.
 7. A reset changes only the candidate that it names, and leaves the output alone. The one exception is that letting a ruled-out candidate back in also cuts the fallback's score in that band to the limit, if it was higher.
 8. A wild reading doesn't lock ordinary ones out, or wind a controller up, even if it causes a handover.
-9. A reading outside my sensor's range changes nothing, then or later.
+9. A reading outside my sensor's range changes nothing, then or later. The one exception is rule 16.
 10. Once a spell has paused the scoring, staying at that limit rules nobody out in any band, however long it lasts. A pause for settling makes no such promise.
 11. A candidate with the fallback's own gains never takes over from the fallback, whatever I reset and whenever.
 12. No sample or reset in one band changes another band's scores, or who is ruled out there.
 13. With no boundaries and no loads, every answer is that of a supervisor without bands.
 14. Ruling a candidate out by hand changes no score and no mean. It rules nobody else out, and nobody in another band.
 15. A broken load in a sample is the same as no load.
+16. A refused sample cancels every command since the last accepted sample or the start, whichever controller gave it. So after it, one accepted sample with no command makes the next command repeat my output.
 
 ## Other rules
 - The fallback is a controller of its own. To have its gains compete too, list them as a candidate as well.

@@ -58,6 +58,8 @@ A controller's output is `proportional × error + integral × ∫ error dt`, wit
 
 A command or a sample whose measurement is finite but outside `sensor_range` fails with `out_of_range`, and such a start is a bad start. Targets aren't checked against the range. **You have to choose a safe output while readings are refused,** since a refused command gives none. The supervisor doesn't learn what you applied, and afterward carries on from where it was. To have it carry on from your output, pass the first good reading to `observe` without asking for a command.
 
+A refused sample cancels every command since the last accepted sample or the start, and all goes on as if you had never asked for them. **So trying the sample again, with no new command, counts as manual control.** It changes nothing else: while samples are refused there's no integral action, and a repeat that's due stays due. A refused command changes nothing.
+
 ## Scores
 For each controller, the supervisor works backward from the applied output to the target that would have produced it. At an output limit, where many targets would, it takes the one that moved least. It then works out, with fading means,
 
@@ -167,7 +169,10 @@ These hold for any calls in any order, at any period, and with gains of either s
 - Every valid setup is accepted, and no other.
 - No start, command or sample is accepted with a measurement outside the sensor's range.
 - A command is otherwise refused only if the target or the measurement isn't finite, or its arithmetic overflows.
-- No call panics, and a refused call changes nothing. So in the rules below, "command" and "sample" mean accepted ones.
+- No call panics. A refused sample cancels the commands since the last accepted one, and a refused call changes nothing else.
+- After a refused sample, one accepted sample with no command makes the next command repeat its output, cut to the limits.
+
+In the rules below, "command" and "sample" mean accepted ones.
 
 **Who is in charge**
 - Exactly one controller is in charge, and a candidate is never in charge in a band where it's ruled out. Candidate 0 begins, or the fallback if there are no candidates.
@@ -188,7 +193,7 @@ These hold for any calls in any order, at any period, and with gains of either s
 **The output**
 - Every command is finite and within the limits.
 - After any handover, commands *repeat* the output of the latest sample or the start, cut to the limits, until the next sample.
-- They also repeat after a sample for which the controller now in charge gave no command. **Any command that it gave since the previous sample counts, however long ago.** So if a command's own sample was refused, it takes two samples with no command to carry on from your output.
+- They also repeat after a sample for which the controller now in charge gave no command. Any command that it gave since the previous sample counts, however long ago, unless it was canceled.
 - Any other command is the integral term plus `(proportional + integral × period) × error` plus any carryover, with the gains in charge, cut to the limits. If the measurement is on target, it has no carryover.
 - A wild reading stays out of the integral term in the period of a handover, and while the output is repeated, if you apply and report the commands exactly. That includes ruling out the one in charge just before that reading's sample, or just after it. **In any other period it's integrated like any reading,** which can wind up a controller that has little proportional gain or no output limit.
 - If the error holds steady through a handover, the command after the repeat has no bump either. It moves by at most one period of integral action, plus 1e-6 for rounding. That's proved only if:

@@ -108,8 +108,17 @@ fn Driver.end_period(edit self, applied: F64) {
     Account.at_rest(applied)
   }
 
+  @forget_commands()
+}
+
+// Goes on as if no controller had given a command since the last sample.
+pub fn Driver.forget_commands(edit self) {
   @commanded = none
   @interrupted = none
+}
+
+pub spec fn Driver.without_commands(self) -> Driver {
+  Driver { ..self, commanded: none, interrupted: none }
 }
 
 // Splits the last applied output into an integral term and a carryover, and has commands repeat it.

@@ -322,8 +322,7 @@ pub fn Supervisor.command(edit self, target: F64, measurement: F64) -> F64 fails
     identical(@driver.commanded, some(Command { error, output: result }))
   }
 
-  claim identical(@driver.controller, old @driver.controller)
-  claim identical(@driver.carryover, old @driver.carryover)
+  claim identical(@driver.without_commands(), (old @driver).without_commands())
   claim identical(@selector, old @selector)
 
   // Any other command follows the PI law, with the gains in charge and any carryover.
@@ -341,15 +340,19 @@ pub fn Supervisor.command(edit self, target: F64, measurement: F64) -> F64 fails
 
 // Follows the load to its band, scores every controller there on one period's sample, rules out the
 // candidates that are over the limit, and returns the handover if there was one. A sample that's
-// refused changes nothing. The scores stand still once the output has been at one limit for half
-// the averaging time, and for the settling time after a change of band.
+// refused cancels every command since the last accepted one, and changes nothing else. The scores
+// stand still once the output has been at one limit for half the averaging time, and for the
+// settling time after a change of band.
 pub fn Supervisor.observe(edit self, sample: Sample) -> Handover? fails ReadingError {
   spec rules = (old @selector).rules
   spec before = (old self).in_charge()
   spec stayed = (old self).stay() + old @period
   spec reached = (old self).output_limits().nearest(sample.applied)
 
-  claim if fails { identical(self, old self) }
+  claim if fails {
+    identical(self, Supervisor { ..old self, driver: (old @driver).without_commands() })
+  }
+
   claim if succeeds { @sensor_can_give(sample.measurement) }
   claim (fails :not_finite) == not (sample.applied.is_finite() and sample.measurement.is_finite())
 
@@ -494,6 +497,15 @@ pub fn Supervisor.observe(edit self, sample: Sample) -> Handover? fails ReadingE
     identical(@driver.carryover, Carryover { output, error: command.error })
   }
 
+  @take_sample(sample) catch error {
+    // There's no knowing what became of those commands, so a later sample mustn't answer them.
+    @driver.forget_commands()
+    fail error
+  }
+}
+
+// Does all that `observe` does, except that it changes nothing if it fails.
+fn Supervisor.take_sample(edit self, sample: Sample) -> Handover? fails ReadingError {
   if not is_finite(sample) { fail :not_finite }
   if not @sensor_range.has(sample.measurement) { fail :out_of_range }
   if not is_small_enough(sample) { fail :too_large }

@@ -196,7 +196,7 @@ test "only a candidate that exists can be reset" {
   expect bank.reset(2) fails NoSuchCandidate { index: 2 }
 }
 
-test "a refused sample changes nothing" {
+test "a refused sample with no command before it changes nothing" {
   var bank = new_bank()
   broken = each(F64.nan(), F64.infinity())
   expect bank.observe(Sample { ..upset, applied: broken }) fails :not_finite

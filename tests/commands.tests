@@ -184,6 +184,7 @@ fn run(setup: Setup, steps: [Step]) -> Trial {
       :broken_reading => {
         expect trial.bank.command(0.0, F64.nan()) fails :not_finite
         expect trial.bank.observe(Sample { applied: 0.0, measurement: 1e200 }) fails :too_large
+        trial.textbook.error = none  // A refused sample cancels any command.
       }
     }
   }

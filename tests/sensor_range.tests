@@ -93,12 +93,17 @@ test "a bank with a range acts like one that was never given the readings outsid
 ) {
   (low, high) = (each(40.0, -F64.infinity()), each(50.0, F64.infinity()))
   var bank = Rig(candidates, 12.0, Settings { ..usual, sensor_range: Limits { low, high } }).bank
-  var spared = Rig(candidates, 12.0).bank
+  var spared = Rig(candidates, 12.0).bank, at_last_sample = copy spared
   for (action, reading) in calls {
     measurement = F64(reading)
     is_possible = low <= measurement <= high
     expect offer(edit bank, action, measurement) == is_possible
     if is_possible { expect offer(edit spared, action, measurement) }
+
+    // Nor was it asked for the commands that a refused sample cancels.
+    if action is :observe(_) {
+      if is_possible { at_last_sample = spared } else { spared = copy at_last_sample }
+    }
   }
 
   last = Sample { applied: 36.0, measurement: 45.0 }

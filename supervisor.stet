@@ -497,6 +497,13 @@ pub fn Supervisor.observe(edit self, sample: Sample) -> Handover? fails ReadingE
     identical(@driver.carryover, Carryover { output, error: command.error })
   }
 
+  // From then on, no reading has any effect on the carryover. It only fades, at a fixed rate.
+  claim if succeeds and @held_output() is none and (old self).held_output() is none {
+    share = @gains().proportional / (@gains().proportional + @integral_gain_per_sample())
+    earlier = (old @driver).carryover
+    identical(@driver.carryover, Carryover { ..earlier, output: earlier.output * share })
+  }
+
   @take_sample(sample) catch error {
     // There's no knowing what became of those commands, so a later sample mustn't answer them.
     @driver.forget_commands()

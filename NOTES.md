@@ -1,7 +1,7 @@
 # Notes
 
 ## Open questions
-None.
+- Does "integral action" in rule 17 include the carryover's passing into the integral term? I took it to, since the ticket keeps that and fixes the rate of fading. So a bad reading leaves the usual share of the change that it made in the output, and while a carryover lasts, that can be more than `integral × period × error`. Say that (2.5, 0.125) hands over at an error of 10, and the first reading after the repeat is wrongly on target. The next command of (0.35, 0.0175) is then 1.26 lower, and not 0.175. That of (0, 0.01), which takes in its whole carryover in that one period, is 26.35 lower, and not 0.1.
 
 ## Rules that always hold
 Scores and "ruled out" are those of the present band, unless a rule names another. A sample that changes band counts in the new one.
@@ -22,6 +22,7 @@ Scores and "ruled out" are those of the present band, unless a rule names anothe
 14. Ruling a candidate out by hand changes no score and no mean. It rules nobody else out, and nobody in another band.
 15. A broken load in a sample is the same as no load.
 16. A refused sample cancels every command since the last accepted sample or the start, whichever controller gave it. So after it, one accepted sample with no command makes the next command repeat my output.
+17. Between a repeat and the next takeover, bad readings leave no more behind than integral action does, however far off target the process is.
 
 ## Other rules
 - The fallback is a controller of its own. To have its gains compete too, list them as a candidate as well.

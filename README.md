@@ -52,7 +52,9 @@ fn main() {
 
 The first command after a handover repeats the last applied output, and the new controller carries on from there. To control by hand, or only to watch, call `observe` without `command`. A later `command` takes over in the same way. So ask for a command every period: with one every second period, the output never moves.
 
-To carry on without a bump, the new controller inherits the integral term, and a *carryover* makes up the rest of the output. The carryover shrinks in step with the error, so the output that a bad reading caused goes when the reading does. While the error lasts, it passes gradually into the integral term.
+To carry on without a bump, the new controller inherits the integral term, and a *carryover* makes up the rest of the output. It shrinks in step with the error, so the output that a bad reading caused goes when the reading does. Once the repeat is over, it comes back if the error does, up to what a steady error would have left by then. At each sample it fades to `proportional / (proportional + integral × period)` of itself, whatever the error, and the integral term takes on what the output would lose by that.
+
+**A bad reading at the takeover or its repeat can still cause a bump, or a sluggish response until the carryover fades,** since those readings set the carryover up.
 
 A controller's output is `proportional × error + integral × ∫ error dt`, with the error as target minus measurement, and time in seconds. All the gains in a bank need the same sign, which is negative if more output lowers the measurement. A proportional gain may be zero, but an integral gain may not. Bad gains, bad settings, and readings that aren't finite or would overflow make the call fail. So does a sample or a start with a number beyond ±1e100. The exception is a sample's load, which then [counts as none](#bands-of-load).
 
@@ -195,6 +197,7 @@ In the rules below, "command" and "sample" mean accepted ones.
 - After any handover, commands *repeat* the output of the latest sample or the start, cut to the limits, until the next sample.
 - They also repeat after a sample for which the controller now in charge gave no command. Any command that it gave since the previous sample counts, however long ago, unless it was canceled.
 - Any other command is the integral term plus `(proportional + integral × period) × error` plus any carryover, with the gains in charge, cut to the limits. If the measurement is on target, it has no carryover.
+- Between a repeat and the next takeover, each sample fades the carryover at the rate given above, until it's under 1e-307, and no reading has any lasting effect on it.
 - A wild reading stays out of the integral term in the period of a handover, and while the output is repeated, if you apply and report the commands exactly. That includes ruling out the one in charge just before that reading's sample, or just after it. **In any other period it's integrated like any reading,** which can wind up a controller that has little proportional gain or no output limit.
 - If the error holds steady through a handover, the command after the repeat has no bump either. It moves by at most one period of integral action, plus 1e-6 for rounding. That's proved only if:
   - The repeat is applied and reported, with no further handover.
@@ -203,9 +206,9 @@ In the rules below, "command" and "sample" mean accepted ones.
 
 ## What's only tested
 - That the scores follow the formula above, by comparison with a plain version, and that a cooler scores as its mirror image does. That includes scoring each sample that isn't paused, and working targets backward through a pause or a change of band. The proofs show that each score is finite and is kept with its own controller's gains, but not what a scored sample makes it.
-- How the integral term moves and the carryover shrinks from one sample to the next, by comparison with a plain controller over generated calls.
+- How the integral term moves from one sample to the next, and how the carryover shrinks with the error, by comparison with a plain controller over generated calls.
 - That commands after a handover between samples go on just as after one at a sample, by the same comparison.
-- That it doesn't wind up at a limit, and that a longer sensor fault leaves no more behind than integral action does.
+- That it doesn't wind up at a limit, and that a longer sensor fault leaves no more behind than integral action does. That's tested across handovers with the process on target, and between a repeat and the next takeover at any error.
 - That ordinary samples are accepted, even after wild ones. No proof says that `observe` has to accept a sample, and a gain or a tolerance as small as 1e-100 can still make it refuse ordinary ones.
 - That a sample with a broken load is in every way the same as one with none.
 - That `fallback_score()` returns the score that the rules above use. That's proved of the other calls that read scores.

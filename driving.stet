@@ -30,16 +30,23 @@ fn Account.applied_as(self, applied: F64) -> Account {
   Account { ..self, output: applied, baseline }
 }
 
-// Output that's only there because of an error from the time of a takeover, and that goes as that
-// error does. If it went into the integral term, a wild reading would outlast itself by minutes.
+// Output that's only there because of an error from the time of a takeover, and that comes and goes
+// with that error. In the integral term, it would let a wild reading outlast itself by minutes.
 pub data Carryover { output: F64 = 0.0, error: F64 = 0.0 }
 
-// What's left of it once the error is this one.
-pub fn Carryover.at(self, error: F64) -> Carryover {
+// What it adds to a command for this error.
+pub fn Carryover.at(self, error: F64) -> F64 {
   left = median(0.0, error, @error)
-  if left == 0.0 { return Carryover {} }
-  if left == @error { return self }
-  Carryover { output: @output * (left / @error), error: left }
+  if left == 0.0 { return 0.0 }
+  if left == @error { return @output }
+  @output * (left / @error)
+}
+
+fn Carryover.fade(edit self, share: F64) {
+  @output *= share
+
+  // Rounding would keep a subnormal number from ever reaching zero, and arithmetic on one is slow.
+  if @output.abs() < F64.smallest_normal() { @output = 0.0 }
 }
 
 // Begins as if the controller had been holding the process on target with this output.
@@ -49,7 +56,7 @@ pub fn Driver.at_rest(gains: Gains, period: Duration, applied: F64) -> Driver {
 
 // Returns the output to apply, or none if the error is so large that it would overflow.
 pub fn Driver.command(edit self, error: F64, limits: Limits) -> F64? {
-  wanted = @controller.output(error) + @carryover.at(error).output
+  wanted = @controller.output(error) + @carryover.at(error)
   if not wanted.is_finite() { return none }
   output = limits.nearest(@held_output else wanted)
   @commanded = Command { error, output }
@@ -65,14 +72,14 @@ pub fn Driver.follow(edit self, applied: F64) {
   if @held_output is none {
     _ = @controller.follow(applied)
 
-    // Following moved a share of the carryover into the integral term.
-    @carryover = @carryover.at(command.error)
-    @carryover.output *= @controller.proportional_share()
+    // With a steady error, following moved a share of the carryover into the integral term. It
+    // fades by that share whatever the error, since a smaller one may only be a bad reading.
+    @carryover.fade(@controller.proportional_share())
   } else {
     @hold()
 
     // The controller's own proportional term now explains some of what's left.
-    output = @carryover.at(command.error).output - @controller.proportional_term(command.error)
+    output = @carryover.at(command.error) - @controller.proportional_term(command.error)
     @carryover = Carryover { output, error: command.error }
   }
 

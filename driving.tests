@@ -58,10 +58,16 @@ fn after_brisk_one(applied: F64) -> Driver {
   driver
 }
 
-test "the output that an error caused goes as that error does, and doesn't come back with it" {
+test "the output that an error caused goes as that error does, and comes back faded" {
   var halved = after_brisk_one(50.0), cleared = after_brisk_one(50.0)
   expect outputs_for(edit halved, [4.0, 2.0]) == [50.0, 41.0]
-  expect outputs_for(edit cleared, [4.0, 0.0, 4.0]) == [50.0, 30.0, 40.0]
+  expect outputs_for(edit cleared, [4.0, 0.0, 4.0]) == [50.0, 30.0, 49.6]
+}
+
+test "a carryover fades all the way to zero" {
+  var driver = after_brisk_one(50.0)
+  _ = outputs_for(edit driver, List.filled(4000, 4.0))
+  expect driver.carryover.output == 0.0
 }
 
 test "output that the caller added stays, and output that the caller held back isn't taken off" {

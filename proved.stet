@@ -138,7 +138,7 @@ pub fn move_after_hold(edit bank: Supervisor, target: F64, measurement: F64) -> 
 
   applied = bank.command(target, measurement)
   if bank.observe(Sample { applied, measurement }) is not none { return none }
-  spec kick = Carryover { output: applied - integral_term, error: inherited }.at(error).output
+  spec kick = Carryover { output: applied - integral_term, error: inherited }.at(error)
   spec left = bank.carryover_for(error)
   prove kick == applied - integral_term
 

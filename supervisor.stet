@@ -493,15 +493,17 @@ pub fn Supervisor.observe(edit self, sample: Sample) -> Handover? fails ReadingE
       error: (old self).inherited_error(),
     }
 
-    output = inherited.at(command.error).output - @gains().proportional * command.error
+    output = inherited.at(command.error) - @gains().proportional * command.error
     identical(@driver.carryover, Carryover { output, error: command.error })
   }
 
   // From then on, no reading has any effect on the carryover. It only fades, at a fixed rate.
   claim if succeeds and @held_output() is none and (old self).held_output() is none {
     share = @gains().proportional / (@gains().proportional + @integral_gain_per_sample())
-    earlier = (old @driver).carryover
-    identical(@driver.carryover, Carryover { ..earlier, output: earlier.output * share })
+    faded = (old @driver).carryover.output * share
+    left = @driver.carryover.output
+    identical(@inherited_error(), (old self).inherited_error())
+      and (identical(left, faded) or (left == 0.0 and faded.abs() < 1e-307))
   }
 
   @take_sample(sample) catch error {
@@ -822,7 +824,7 @@ spec fn Supervisor.holds_last_output(self) -> Bool {
 pub spec fn Supervisor.integral_term(self) -> F64 { @driver.controller.baseline }
 
 // What a takeover still adds to a command for this error.
-pub spec fn Supervisor.carryover_for(self, error: F64) -> F64 { @driver.carryover.at(error).output }
+pub spec fn Supervisor.carryover_for(self, error: F64) -> F64 { @driver.carryover.at(error) }
 
 pub spec fn Supervisor.inherited_error(self) -> F64 { @driver.carryover.error }
 

@@ -88,11 +88,16 @@ test "a command stays within the output limits" {
 }
 
 test "a sensor fault that lasts through a handover doesn't wind the new controller up" {
-  (fault, measurement, next) = each((65535.0, 54.0, 5.0), (-65535.0, 46.0, 15.0))
+  (fault, measurement, sluggish, next) =
+    each((65535.0, 54.0, "8.1995", 5.0), (-65535.0, 46.0, "11.8044", 15.0))
   var bank = new_bank()
   for _ in 0..2 { _ = control(edit bank, fault) }
   expect bank.in_charge() == :fallback
   expect control(edit bank, 50.0) == rest.applied
+
+  // The fault set the carryover up, so the response is sluggish until that has faded.
+  expect bank.command(50.0, measurement).to_fixed(4) == sluggish
+  for _ in 0..200 { expect control(edit bank, 50.0) == rest.applied }
   expect control(edit bank, measurement) == next
 }
 

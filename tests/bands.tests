@@ -212,5 +212,5 @@ test "without bands, the first drop rules everybody out for good" {
   var plant = Rig(candidates, 12.0, usual)
   early_error = run_until(edit plant, 1811)
   expect plant.bank.ruled_out() == everybody
-  expect ((early_error + run_until(edit plant, 14400)) / 14400.0).to_fixed(2) == "2.07"
+  expect ((early_error + run_until(edit plant, 14400)) / 14400.0).to_fixed(2) == "2.06"
 }

@@ -79,3 +79,12 @@ test "after a repeat, bad readings leave no more behind than integral action doe
     if reading == truth { expect gap <= share * total_push + 1e-9 } else { total_push += gap }
   }
 }
+
+test "a reading on target also skips that period's share of the carryover" {
+  (to, shortfall) = each((Tuning.gentle, "1.26"), (Tuning.integral_only, "26.35"))
+  var bank = Takeover { from: :brisk, to, is_cooler: false, has_limits: true, error: 10 }.run()
+  var spared = copy bank
+  _ = control(edit bank, 0.0, 0.0)
+  _ = control(edit spared, 0.0, -10.0)
+  expect (spared.command(0.0, -10.0) - bank.command(0.0, -10.0)).to_fixed(2) == shortfall
+}

@@ -89,11 +89,10 @@ fn Textbook.integrate(edit self, applied: F64, error: F64) {
   step = @gains.integral * @seconds
   @integral_term += step * (error + (applied - @wanted(error)) / (@gains.proportional + step))
 
-  // What the gain gives up, the integral term takes on.
+  // What the gain gives up, the integral term takes on, for the old error that's still there.
   blended = (@old_gain - @gains.proportional) * step / (@gains.proportional + step)
-  @old_error = part_within(error, @old_error)
   @old_gain -= blended
-  @integral_term += blended * @old_error
+  @integral_term += blended * part_within(error, @old_error)
 }
 
 fn Textbook.explain(edit self, output: F64, error: F64) {

@@ -5,7 +5,7 @@ import ./rig { Rig, candidates, cautious, usual }
 const ranged = Settings { ..usual, sensor_range: Limits { low: 0.0, high: 120.0 } }
 
 test "an impossible reading under manual control only shields a candidate if there's no range" {
-  (settings, second) = each((ranged, 35), (usual, 1642))
+  (settings, second) = each((ranged, 35), (usual, 1641))
   var plant = Rig([candidates[2]], 2.0, settings)
   _ = plant.bank.observe(Sample { applied: 6.0, measurement: 65535.0 }) catch _ { none }
   plant.heat(6.0)

@@ -29,11 +29,12 @@ const fallback = Gains { proportional: 0.5, integral: 0.2 }
 // The targets that explain the history, from the incremental form of the PI law. It's for positive
 // gains, where any higher target also gives the top output, and any lower one the bottom.
 fn targets_for(gains: Gains, first: Sample, history: [Sample]) -> List<F64> {
-  var targets = List<F64>(), error = 0.0, applied = first.applied, target = first.measurement
+  var targets = List<F64>(), error = 0.0, target = first.measurement
+  var applied = first.applied.clamp(0.0, 8.0)
   for sample in history {
-    error = (sample.applied - applied + gains.proportional * error)
+    previous = replace(edit applied, sample.applied.clamp(0.0, 8.0))
+    error = (applied - previous + gains.proportional * error)
       / (gains.proportional + gains.integral * 0.5)
-    applied = sample.applied
     exact = sample.measurement + error
     target = if applied >= 8.0 {
       max(target, exact)

@@ -1,5 +1,5 @@
 // Reports applied outputs that the actuator can't really give.
-import supervisor { Handover, Sample, Supervisor }
+import supervisor { Handover, Limits, Sample, Settings, Supervisor }
 import ./rig { Rig, candidates, cautious, rounded, usual }
 
 test "an impossible applied output doesn't hide an oscillation" {
@@ -18,4 +18,38 @@ test "it's scored as the limit, in a sample or a start" {
   var bank = Supervisor(candidates, cautious, usual, Sample { applied: first, measurement: 45.0 })
   _ = bank.observe(Sample { applied, measurement: 45.0 })
   expect rounded(bank.scores(), 4) == scores
+}
+
+data Report { applied: i16, measurement: i8 }
+type Call = command(i8) | observe(Report)
+
+fn Report.sample(self) -> Sample {
+  Sample { applied: F64(@applied), measurement: F64(@measurement) }
+}
+
+fn Report.cut_to(self, limits: Limits) -> Sample {
+  Sample { ..@sample(), applied: F64(@applied).clamp(limits.low, limits.high) }
+}
+
+test "a bank that's told of outputs beyond a limit acts like one that's told of that limit" (
+  start: Report,
+  calls: List<Call>,
+) {
+  limits = Limits { low: each(-4.0, -F64.infinity()), high: each(12.0, F64.infinity()) }
+  settings = Settings { ..usual, output_limits: limits, averaging_time: 4s }
+  var bank = Supervisor(candidates, cautious, settings, start.sample())
+  var spared = Supervisor(candidates, cautious, settings, start.cut_to(limits))
+  expect bank == spared
+  for call in calls {
+    match call {
+      :command(target) => {
+        expect bank.command(F64(target), 0.0) == spared.command(F64(target), 0.0)
+      }
+      :observe(report) => {
+        expect bank.observe(report.sample()) == spared.observe(report.cut_to(limits))
+      }
+    }
+
+    expect bank == spared
+  }
 }

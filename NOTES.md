@@ -36,7 +36,6 @@ Scores and "ruled out" are those of the present band, unless a rule names anothe
 - The first controller has a minimum stay too. A refused sample doesn't count toward a stay.
 - A bank may be empty, and the fallback then runs alone.
 - A reset cuts the fallback's score whoever is in charge, and even if the candidate's own score has already faded below the limit.
-- To the controller in charge, an applied output beyond a limit counts as that limit, in a start or a sample. Scores use it as it was given.
 - If the caller applies more than a command asked for at a handover, the extra joins the integral term.
 - Of several commands in one period, only the last accepted one affects later commands.
 - A target that's raised beyond the actuator's reach is only scored as far as the applied output reveals it.

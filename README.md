@@ -74,7 +74,7 @@ Scoring pauses during a long *spell*, which is a run of accepted samples whose a
 | Setting | Meaning |
 |-|-|
 | `period` | The time between samples. |
-| `output_limits` | The actuator's range. Either end may be infinite. Leave its rounding, lag and rate limit out of `applied`, since they're part of the process. |
+| `output_limits` | The actuator's range. Either end may be infinite. In a start or a sample, an applied output beyond a limit counts as that limit, to the scores and the controller alike, but one that isn't finite or is beyond ±1e100 is refused. Leave the actuator's rounding, lag and rate limit out of `applied`, since they're part of the process. |
 | `averaging_time` | The span of the means, and twice the time at a limit that pauses the scoring. Start with the time that the process takes to settle. |
 | `memory` | How long a bad score takes to fade by about 60%. Start with ten times the averaging time. |
 | `tolerance` | The error that's acceptable while the target holds still, in the measurement's units. |
@@ -210,7 +210,7 @@ In the rules below, "command" and "sample" mean accepted ones.
 - That commands after a handover between samples go on just as after one at a sample, by the same comparison.
 - That it doesn't wind up at a limit, and that a longer sensor fault leaves no more behind than integral action does. That's tested across handovers with the process on target, and between a repeat and the next takeover at any error.
 - That ordinary samples are accepted, even after wild ones. No proof says that `observe` has to accept a sample, and a gain or a tolerance as small as 1e-100 can still make it refuse ordinary ones.
-- That a sample with a broken load is in every way the same as one with none.
+- That a sample with a broken load is in every way the same as one with none, and that an applied output beyond a limit is scored as that limit.
 - That `fallback_score()` returns the score that the rules above use. That's proved of the other calls that read scores.
 - Which error a refused call gives, except that resetting and ruling out are proved to report a missing band first, and `observe` to give `not_finite` just when the output or the measurement isn't finite.
 - That the choices give good control, on a simulated heater. Nothing here proves that a process is stable.

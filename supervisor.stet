@@ -275,7 +275,7 @@ pub fn Supervisor.new(
     score_limit: settings.score_limit,
   }
 
-  applied = settings.output_limits.nearest(start.applied)
+  reached = cut_to(settings.output_limits, start)
   Supervisor {
     candidates,
     fallback,
@@ -290,11 +290,11 @@ pub fn Supervisor.new(
     },
     bands,
     visit,
-    trials: candidates.map(gains => Trial(gains, period, start)),
-    fallback_trial: Trial(fallback, period, start),
+    trials: candidates.map(gains => Trial(gains, period, reached)),
+    fallback_trial: Trial(fallback, period, reached),
     boards: List.filled(settings.boundaries.size + 1, Scoreboard(candidates.size)),
     selector: Selector(candidates.size, rules),
-    driver: Driver.at_rest(candidates.first() else fallback, period, applied),
+    driver: Driver.at_rest(candidates.first() else fallback, period, reached.applied),
   }
 }
 
@@ -514,11 +514,12 @@ pub fn Supervisor.observe(edit self, sample: Sample) -> Handover? fails ReadingE
 }
 
 // Does all that `observe` does, except that it changes nothing if it fails.
-fn Supervisor.take_sample(edit self, sample: Sample) -> Handover? fails ReadingError {
-  if not is_finite(sample) { fail :not_finite }
-  if not @sensor_range.has(sample.measurement) { fail :out_of_range }
-  if not is_small_enough(sample) { fail :too_large }
+fn Supervisor.take_sample(edit self, reported: Sample) -> Handover? fails ReadingError {
+  if not is_finite(reported) { fail :not_finite }
+  if not @sensor_range.has(reported.measurement) { fail :out_of_range }
+  if not is_small_enough(reported) { fail :too_large }
 
+  sample = cut_to(@yardstick.limits, reported)
   visit = @visit.after(usable_load(sample), @bands, @period)
   spell = @spell.after(sample.applied, @yardstick.limits, @period)
   is_paused = spell.pauses_scoring(@averaging_time) or visit.pauses_scoring(@bands.settling_time)
@@ -545,12 +546,11 @@ fn Supervisor.take_sample(edit self, sample: Sample) -> Handover? fails ReadingE
   }
 
   handover = @selector.review(@period, board.scores(), board.fallback_card.score, edit board.is_out)
-  applied = @yardstick.limits.nearest(sample.applied)
   if handover is none {
-    @driver.follow(applied)
+    @driver.follow(sample.applied)
   } else {
     gains = gains_of(@selector.in_charge, @candidates, @fallback)
-    @driver.hand_over(gains, @period, applied)
+    @driver.hand_over(gains, @period, sample.applied)
   }
 
   handover
@@ -730,6 +730,12 @@ const largest_reading = 1e100
 
 fn is_small_enough(sample: Sample) -> Bool {
   sample.applied.abs() <= largest_reading and sample.measurement.abs() <= largest_reading
+}
+
+// The actuator can't give an output beyond its limits. To the scores, one would look like a huge
+// move of the target, which hides bad tracking.
+fn cut_to(limits: Limits, sample: Sample) -> Sample {
+  Sample { ..sample, applied: limits.nearest(sample.applied) }
 }
 
 // Control doesn't need the load, so a broken one counts as none. If its samples were refused,

@@ -13,6 +13,8 @@ const settings = Settings {
 
 const banded = Settings { ..settings, boundaries: [2.0, 5.0], deadband: 1.0, settling_time: 700ms }
 
+const no_limits = Limits { low: -F64.infinity(), high: F64.infinity() }
+
 // What's left of a mean, and of a score, after one of those periods.
 const mean_fade = 0.8
 const score_fade = 0.9
@@ -193,7 +195,8 @@ test "so it is over a long run, which returns to each band many times" {
 }
 
 test "no wild sample stops any band from accepting ordinary ones" (wild: List<Sample>) {
-  chosen = Settings { ..banded, settling_time: each(0s, 700ms) }
+  output_limits = each(settings.output_limits, no_limits)
+  chosen = Settings { ..banded, output_limits, settling_time: each(0s, 700ms) }
   var bank = Supervisor(candidates, fallback, chosen, Sample { ..start, load: 3.0 })
   _ = bank.observe(Sample { applied: each(4.0, 1e100), measurement: each(20.0, -1e100) })
   for sample in wild {
@@ -226,7 +229,8 @@ test "an output that only just fits the arithmetic doesn't lock ordinary samples
 test "there's a way back from every point of a runaway" {
   (output_scale, reading_scale) = each((1.0, 0.0), (0.0, 1.0), (1.0, -1.0))
   growth = each(1.1, -1.1)
-  var bank = Supervisor(candidates, fallback, settings, start), size = 1.0
+  chosen = Settings { ..settings, output_limits: each(settings.output_limits, no_limits) }
+  var bank = Supervisor(candidates, fallback, chosen, start), size = 1.0
   while size.is_finite() {
     wild = Sample { applied: output_scale * size, measurement: reading_scale * size }
     _ = bank.observe(wild) catch :too_large { none }

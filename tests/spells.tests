@@ -81,11 +81,19 @@ test "a switch that falls due during a pause happens" {
 }
 
 test "a sample that would overflow is refused in a pause too, and locks nothing out" {
+  full = Sample { applied: 100.0, measurement: 45.0 }
+  var bank = Supervisor(candidates, cautious, Settings { ..usual, tolerance: 1e-60 }, full)
+  for _ in 0..100 { _ = bank.observe(full) }
+  expect bank.observe(Sample { ..full, measurement: -1e100 }) fails :too_large
+  expect bank.observe(Sample { ..full, applied: 50.0 }) succeeds
+}
+
+test "an output far beyond the limit can't overflow a score, and locks nothing out" {
   faint = Gains { proportional: 0.0, integral: 1e-60 }
   full = Sample { applied: 100.0, measurement: 45.0 }
   var bank = Supervisor([faint], cautious, usual, full)
   for _ in 0..100 { _ = bank.observe(full) }
-  expect bank.observe(Sample { ..full, applied: 1e100 }) fails :too_large
+  expect bank.observe(Sample { ..full, applied: 1e100 }) is none
   expect bank.observe(Sample { ..full, applied: 50.0 }) succeeds
 }
 

@@ -1,7 +1,7 @@
 # Notes
 
 ## Open questions
-- Does "integral action" in rule 17 include the carryover's passing into the integral term? I took it to, since the ticket keeps that and fixes the rate of fading. So a bad reading leaves the usual share of the change that it made in the output, and while a carryover lasts, that can be more than `integral × period × error`. Say that (2.5, 0.125) hands over at an error of 10, and the first reading after the repeat is wrongly on target. The next command of (0.35, 0.0175) is then 1.26 lower, and not 0.175. That of (0, 0.01), which takes in its whole carryover in that one period, is 26.35 lower, and not 0.1.
+- Does "integral action" in rules 8 and 17 include the carryover's passing into the integral term? I took it to, since the ticket keeps that and fixes the rate of fading. So a bad reading leaves the usual share of the change that it made in the output, and while a carryover lasts, that can be more than `integral × period × error`. Say that (2.5, 0.125) hands over at an error of 10, and the first reading after the repeat is wrongly on target. The next command of (0.35, 0.0175) is then 1.26 lower, and not 0.175. That of (0, 0.01), which takes in its whole carryover in that one period, is 26.35 lower, and not 0.1.
 
 ## Rules that always hold
 Scores and "ruled out" are those of the present band, unless a rule names another. A sample that changes band counts in the new one.
@@ -13,7 +13,7 @@ Scores and "ruled out" are those of the present band, unless a rule names anothe
 5. A handover doesn't bump the output, even at a change of band or between samples. The output may jump back afterward if the error does.
 6. A call that's refused, such as one with a broken reading, changes nothing. The one exception is rule 16.
 7. A reset changes only the candidate that it names, and leaves the output alone. The one exception is that letting a ruled-out candidate back in also cuts the fallback's score in that band to the limit, if it was higher.
-8. A wild reading doesn't lock ordinary ones out, or wind a controller up, even if it causes a handover.
+8. A wild reading doesn't lock ordinary ones out. A reading inside my sensor's range leaves no more in the integral term than plain integral action does, even if it causes a handover.
 9. A reading outside my sensor's range changes nothing, then or later. The one exception is rule 16.
 10. Once a spell has paused the scoring, staying at that limit rules nobody out in any band, however long it lasts. A pause for settling makes no such promise.
 11. A candidate with the fallback's own gains never takes over from the fallback, whatever I reset and whenever.

@@ -56,7 +56,11 @@ To carry on without a bump, the new controller inherits the integral term, and a
 
 **A bad reading at the takeover or its repeat can still cause a bump, or a sluggish response until the carryover fades,** since those readings set the carryover up.
 
-A controller's output is `proportional × error + integral × ∫ error dt`, with the error as target minus measurement, and time in seconds. All the gains in a bank need the same sign, which is negative if more output lowers the measurement. A proportional gain may be zero, but an integral gain may not. Bad gains, bad settings, and readings that aren't finite or would overflow make the call fail. So does a sample or a start with a number beyond ±1e100. The exception is a sample's load, which then [counts as none](#bands-of-load).
+A controller's output is `proportional × error + integral × ∫ error dt`, with the error as target minus measurement, and time in seconds. All the gains in a bank need the same sign, which is negative if more output lowers the measurement. A proportional gain may be zero, but an integral gain may not.
+
+**Set `sensor_range` if you have little proportional gain or no output limit.** Only the range can tell a wild reading from a real one. A reading inside it leaves no more in the integral term than plain integral action does, but that can be a lot: with gains of (0, 0.01), one reading of -9999 takes the demo's water from 45 degrees to 146.
+
+Bad gains, bad settings, and readings that aren't finite or would overflow make the call fail. So does a sample or a start with a number beyond ±1e100. The exception is a sample's load, which then [counts as none](#bands-of-load).
 
 A command or a sample whose measurement is finite but outside `sensor_range` fails with `out_of_range`, and such a start is a bad start. Targets aren't checked against the range. **You have to choose a safe output while readings are refused,** since a refused command gives none. The supervisor doesn't learn what you applied, and afterward carries on from where it was. To have it carry on from your output, pass the first good reading to `observe` without asking for a command.
 
@@ -208,7 +212,8 @@ In the rules below, "command" and "sample" mean accepted ones.
 - That the scores follow the formula above, by comparison with a plain version, and that a cooler scores as its mirror image does. That includes scoring each sample that isn't paused, and working targets backward through a pause or a change of band. The proofs show that each score is finite and is kept with its own controller's gains, but not what a scored sample makes it.
 - How the integral term moves from one sample to the next, and how the carryover shrinks with the error, by comparison with a plain controller over generated calls.
 - That commands after a handover between samples go on just as after one at a sample, by the same comparison.
-- That it doesn't wind up at a limit, and that a longer sensor fault leaves no more behind than integral action does. That's tested across handovers with the process on target, and between a repeat and the next takeover at any error.
+- That it doesn't wind up at a limit, and that a longer sensor fault leaves no more behind than integral action does. That's tested across handovers with the process on target, and between a repeat and the next takeover at any error. Integral action keeps `integral × period / (proportional + integral × period)` of the change that a reading makes in the output, including any change in what the carryover adds.
+- That with no carryover, a reading adds at most `integral × period × error` to the integral term, if its command is applied.
 - That ordinary samples are accepted, even after wild ones. No proof says that `observe` has to accept a sample, and a gain or a tolerance as small as 1e-100 can still make it refuse ordinary ones.
 - That a sample with a broken load is in every way the same as one with none, and that an applied output beyond a limit is scored as that limit.
 - That `fallback_score()` returns the score that the rules above use. That's proved of the other calls that read scores.

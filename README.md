@@ -193,6 +193,7 @@ In the rules below, "command" and "sample" mean accepted ones.
 
 **Bands and pauses**
 - The first band, and each change of band, are as described above. Every band begins with scores of zero and nobody ruled out. With no boundaries there's one band, and it's never settling.
+- A sample with a broken load leaves the supervisor exactly as one with no load does, and returns the same handover.
 - No sample, reset or ruling out in one band changes another band's scores, its means of error and movement, or who is ruled out there. Any band that exists can be read and reset, and no other.
 - Spells and settling are timed as described above, and a sample that either one pauses changes no mean and no score. Once a spell has paused the scoring, staying at that limit rules nobody out in any band, however long it lasts.
 
@@ -215,7 +216,7 @@ In the rules below, "command" and "sample" mean accepted ones.
 - That it doesn't wind up at a limit, and that a longer sensor fault leaves no more behind than integral action does. That's tested across handovers with the process on target, and between a repeat and the next takeover at any error. Integral action keeps `integral × period / (proportional + integral × period)` of the change that a reading makes in the output, including any change in what the carryover adds.
 - That with no carryover, a reading adds at most `integral × period × error` to the integral term, if its command is applied.
 - That ordinary samples are accepted, even after wild ones. No proof says that `observe` has to accept a sample, and a gain or a tolerance as small as 1e-100 can still make it refuse ordinary ones.
-- That a sample with a broken load is in every way the same as one with none, and that an applied output beyond a limit is scored as that limit.
+- That an applied output beyond a limit is scored as that limit.
 - That `fallback_score()` returns the score that the rules above use. That's proved of the other calls that read scores.
 - Which error a refused call gives, except that resetting and ruling out are proved to report a missing band first, and `observe` to give `not_finite` just when the output or the measurement isn't finite.
 - That the choices give good control, on a simulated heater. Nothing here proves that a process is stable.

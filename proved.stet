@@ -241,3 +241,15 @@ pub fn stay_at_limit(edit bank: Supervisor, calls: [Call]) {
     make_call(edit bank, call) catch _ { continue }
   }
 }
+
+// A broken load is the same as no load. This returns whether the two leave the same bank.
+pub fn observe_broken_load(bank: Supervisor, sample: Sample) -> ProofOnly<Bool> {
+  proved require sample.load is some(load) and not (load.abs() <= 1e100)
+
+  claim result
+
+  var given = copy bank, spared = copy bank
+  answer = given.observe(sample) catch _ { none }
+  spared_answer = spared.observe(Sample { ..sample, load: none }) catch _ { none }
+  proof_only(answer == spared_answer and identical(given, spared))
+}

@@ -52,7 +52,7 @@ fn main() {
 
 The first command after a handover repeats the last applied output, and the new controller carries on from there. To control by hand, or only to watch, call `observe` without `command`. A later `command` takes over in the same way. So ask for a command every period: with one every second period, the output never moves.
 
-To carry on without a bump, the new controller inherits the integral term, and a *carryover* makes up the rest of the output. It shrinks in step with the error, so the output that a bad reading caused goes when the reading does. Once the repeat is over, it comes back if the error does, up to what a steady error would have left by then. At each sample it fades to `proportional / (proportional + integral × period)` of itself, whatever the error, and the integral term takes on what the output would lose by that.
+To carry on without a bump, the new controller inherits the integral term, and a *carryover* makes up the rest of the output. It shrinks in step with the error, so the output that a bad reading caused goes when the reading does. Once the repeat is over, it comes back if the error does, up to what a steady error would have left by then. At each sample it fades to `proportional / (proportional + integral × period)` of itself, whatever the error. As far as the error lasts, what fades passes into the integral term. That counts as integral action here, so a bad reading can add or skip one period of it.
 
 **A bad reading at the takeover or its repeat can still cause a bump, or a sluggish response until the carryover fades,** since those readings set the carryover up.
 

@@ -1,4 +1,5 @@
 # Reviews
+Nothing below is still open. The ticket "Fix five faults that follow bad readings" dealt with the three bugs, the broken load and the impossible applied output, and settled all else as built.
 
 ## 2027-01-08, at f12e94b
 I found two bugs, and neither is in ruling out by hand. Cases use the demo's candidates, fallback, usual settings and heater, unless they say otherwise. A sample is written as (applied, measurement, load).

@@ -20,6 +20,8 @@ test "with no range, one wild reading winds up a controller that has no proporti
   expect rounded(after_wild_reading(gains, usual).powers[..2], 2) == commands
 }
 
+expect after_wild_reading(integral_only, usual).peak.round() == 146.0
+
 test "a range prevents that" {
   ranged = Settings { ..usual, sensor_range: Limits { low: 0.0, high: 120.0 } }
   plant = after_wild_reading(integral_only, ranged)

@@ -2,12 +2,10 @@
 import supervisor { Gains, Handover, Limits, Sample, Settings, Supervisor }
 import ../demo/heater { Heater, steady_power }
 
-pub const candidates = [
-  Gains { proportional: 0.35, integral: 0.0175 },
-  Gains { proportional: 1.0, integral: 0.05 },
-  Gains { proportional: 2.5, integral: 0.125 },
-]
-
+pub const gentle = Gains { proportional: 0.35, integral: 0.0175 }
+pub const moderate = Gains { proportional: 1.0, integral: 0.05 }
+pub const brisk = Gains { proportional: 2.5, integral: 0.125 }  // It oscillates at a flow of 2.
+pub const candidates = [gentle, moderate, brisk]
 pub const cautious = Gains { proportional: 0.2, integral: 0.01 }
 
 pub const usual = Settings {
@@ -20,6 +18,7 @@ pub const usual = Settings {
 }
 
 pub const banded = Settings { ..usual, boundaries: [4.0, 8.0], deadband: 0.25 }
+pub const ranged = Settings { ..usual, sensor_range: Limits { low: 0.0, high: 120.0 } }
 
 pub fn rounded(scores: [F64], places: Int) -> Text {
   scores.map(score => score.to_fixed(places)).join(" ")

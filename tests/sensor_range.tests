@@ -1,8 +1,6 @@
 // Gives the supervisor readings that its sensor can't really give.
 import supervisor { Handover, Limits, Sample, Settings, Supervisor }
-import ./rig { Rig, candidates, cautious, usual }
-
-const ranged = Settings { ..usual, sensor_range: Limits { low: 0.0, high: 120.0 } }
+import ./rig { Rig, candidates, cautious, ranged, usual }
 
 test "an impossible reading under manual control only shields a candidate if there's no range" {
   (settings, second) = each((ranged, 35), (usual, 1641))

@@ -1,6 +1,6 @@
 // Checks how much of a wild reading stays in the integral term, with and without a sensor's range.
 import supervisor { Gains, Limits, Sample, Settings, Supervisor }
-import ./rig { Rig, cautious, rounded, usual }
+import ./rig { Rig, cautious, ranged, rounded, usual }
 
 const integral_only = Gains { proportional: 0.0, integral: 0.01 }
 const rest = Sample { applied: 18.0, measurement: 45.0 }
@@ -23,7 +23,6 @@ test "with no range, one wild reading winds up a controller that has no proporti
 expect after_wild_reading(integral_only, usual).peak.round() == 146.0
 
 test "a range prevents that" {
-  ranged = Settings { ..usual, sensor_range: Limits { low: 0.0, high: 120.0 } }
   plant = after_wild_reading(integral_only, ranged)
   expect plant.powers[..2] == [0.0, 18.0] and plant.bank.stay() == 600s
   expect plant.peak.to_fixed(1) == "45.3"

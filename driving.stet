@@ -1,6 +1,6 @@
 // Runs the controller that's in charge, and starts it from the output that it inherits.
+import ./limits { Limits }
 import ./pi { Gains, Pi }
-import ./scoring { Limits }
 
 // A driver that has just taken over repeats the last applied output for one sample, and carries on
 // from there. It inherits the integral term too, and a carryover makes up the difference.

@@ -1,10 +1,10 @@
 const gains = Gains { proportional: 2.0, integral: 0.5 }
-const limits = Limits { low: 0.0, high: 100.0 }
+const percent = Limits { low: 0.0, high: 100.0 }
 
 fn outputs_for(edit driver: Driver, errors: [F64]) -> List<F64> {
   var outputs = List<F64>()
   for error in errors {
-    output = driver.command(error, limits) else panic("it's small")
+    output = driver.command(error, percent) else panic("it's small")
     driver.follow(output)
     outputs.push(output)
   }
@@ -37,11 +37,11 @@ test "it takes over from manual control in the same way" {
 
 test "only the last accepted command before a sample counts" {
   var driver = taking_over(30.0)
-  expect driver.command(99.0, limits) == 30.0
-  expect driver.command(10.0, limits) == 30.0
-  expect driver.command(F64.max_value(), limits) is none
+  expect driver.command(99.0, percent) == 30.0
+  expect driver.command(10.0, percent) == 30.0
+  expect driver.command(F64.max_value(), percent) is none
   driver.follow(30.0)
-  expect driver.command(10.0, limits) == 35.0
+  expect driver.command(10.0, percent) == 35.0
 }
 
 test "taking over with a large error gives a steady ramp, even near a limit" {
@@ -53,7 +53,7 @@ test "taking over with a large error gives a steady ramp, even near a limit" {
 // It asks for 20 more than its integral term of 30, for an error of 4.
 fn after_brisk_one(applied: F64) -> Driver {
   var driver = Driver.at_rest(Gains { proportional: 4.0, integral: 1.0 }, 1s, 30.0)
-  expect driver.command(4.0, limits) == 50.0
+  expect driver.command(4.0, percent) == 50.0
   driver.hand_over(gains, 1s, applied)
   driver
 }
@@ -78,7 +78,7 @@ test "output that the caller added stays, and output that the caller held back i
 
 test "a second handover doesn't tie a fault's output to the error that came after it" {
   var driver = after_brisk_one(50.0)
-  expect driver.command(1.0, limits) == 50.0
+  expect driver.command(1.0, percent) == 50.0
   driver.hand_over(gains, 1s, 50.0)
   expect outputs_for(edit driver, [1.0, 1.0]) == [50.0, 35.5]
 }
@@ -92,7 +92,7 @@ test "taking over before any sample carries on from the start" {
 test "taking over just before a sample, or just after it, is the same as taking over at it" {
   applied = each(50.0, 60.0, 35.0, 20.0)
   var at_sample = each(Driver.at_rest(gains, 1s, 30.0), after_brisk_one(50.0))
-  if each(true, false) { expect at_sample.command(8.0, limits) == 50.0 }
+  if each(true, false) { expect at_sample.command(8.0, percent) == 50.0 }
   var before = copy at_sample, after = copy at_sample
   next = Gains { proportional: 1.0, integral: 1.0 }
 
@@ -107,7 +107,7 @@ test "taking over just before a sample, or just after it, is the same as taking 
 test "the old controller's command leaves nothing behind if the new one is asked instead" {
   var driver = Driver.at_rest(Gains { proportional: 4.0, integral: 1.0 }, 1s, 30.0)
   expect outputs_for(edit driver, [4.0]) == [50.0]
-  expect driver.command(99.0, limits) == 100.0
+  expect driver.command(99.0, percent) == 100.0
   driver.hand_over_now(gains, 1s)
   expect outputs_for(edit driver, [4.0, 4.0, 0.0]) == [50.0, 52.0, 34.4]
 }

@@ -3,6 +3,7 @@
 // Running the controller backward gives the target that would have made it produce the applied
 // output. With that target, it would have caused exactly the measurements that were seen, so the
 // data is a real trial of it. This is the fictitious reference of unfalsified control.
+import ./limits { Limits }
 import ./pi { Gains, Pi }
 
 pub data Sample {
@@ -10,9 +11,6 @@ pub data Sample {
   measurement: F64,   // The reading that was taken just before that output was applied.
   load: F64? = none,  // The load on the process, such as a heater's flow, if it was measured.
 }
-
-// The range of an actuator or a sensor. It includes both ends, and either may be infinite.
-pub data Limits { low: F64, high: F64 }
 
 pub type Share = F64 where 0.0 <= it <= 1.0
 
@@ -59,7 +57,8 @@ pub fn Trial.after(
   // Many targets explain an output that's at a limit, so this takes the one that moved least. The
   // exact one would chase the measurement, and flatter a controller that swings between the limits.
   wanted = @controller.output(@last_target - sample.measurement)
-  target = if yardstick.limits.cut(wanted, sample.applied) { @last_target } else { exact_target }
+  is_stopped = is_stopped_by(yardstick.limits, wanted, sample.applied)
+  target = if is_stopped { @last_target } else { exact_target }
 
   // The demand is how far the target moves, and not its size, which would depend on where the
   // measurement's scale has its zero.
@@ -125,15 +124,9 @@ proof fn fading_keeps_order(worse: F64, better: F64, retention: Share) {
   claim if worse >= better { worse * retention >= better * retention }
 }
 
-pub fn Limits.has(self, value: F64) -> Bool { @low <= value <= @high }
-
-pub fn Limits.nearest(self, output: F64) -> F64 {
-  if output < @low { @low } else if output > @high { @high } else { output }
-}
-
 // Whether a limit explains why the applied output fell short of the wanted one.
-fn Limits.cut(self, wanted: F64, applied: F64) -> Bool {
-  wanted <= applied <= @low or @high <= applied <= wanted
+fn is_stopped_by(limits: Limits, wanted: F64, applied: F64) -> Bool {
+  wanted <= applied <= limits.low or limits.high <= applied <= wanted
 }
 
 fn blend(mean: F64, newest: F64, weight: F64) -> F64 { mean + weight * (newest - mean) }

@@ -1,6 +1,6 @@
 const gains = Gains { proportional: 1.0, integral: 1.0 }
 const rest = Sample { applied: 10.0, measurement: 50.0 }
-const limits = Limits { low: 0.0, high: 100.0 }
+const percent = Limits { low: 0.0, high: 100.0 }
 const no_limits = Limits { low: -F64.infinity(), high: F64.infinity() }
 const plain = Yardstick { newest_weight: 0.25, retention: 0.0, tolerance: 4.0, limits: no_limits }
 
@@ -35,7 +35,7 @@ test "a steady target is recovered even while the output is at a limit" (reading
     (trial, card) = trial.after(
       card,
       Sample { applied, measurement },
-      Yardstick { ..plain, limits },
+      Yardstick { ..plain, limits: percent },
     ) else panic("it's small")
     expect (trial.last_target - 50.0).abs() < 1e-9
   }
@@ -43,7 +43,7 @@ test "a steady target is recovered even while the output is at a limit" (reading
 
 test "an output at a limit moves the target if the old one can't explain it" {
   jump = Sample { ..rest, applied: each(0.0, 100.0) }
-  expect score_of([jump], Yardstick { ..plain, limits }) == score_of([jump])
+  expect score_of([jump], Yardstick { ..plain, limits: percent }) == score_of([jump])
 }
 
 test "old trouble is forgotten" {

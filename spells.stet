@@ -1,5 +1,5 @@
 // Times a spell, which is a run of samples whose outputs are all at or beyond the same limit.
-import ./scoring { Limits }
+import ./limits { Limits }
 
 pub type Side = low | high
 

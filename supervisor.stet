@@ -11,7 +11,10 @@ must not panic
 
 import ./bands { Bands, Visit }
 import ./driving { Carryover, Command, Driver }
-import ./pi { Pi }
+import ./errors
+import ./gain_checks { are_usable, check_bank }
+import ./limits
+import ./pi
 import ./scoreboard { Scoreboard }
 import ./scoring { Trial, Yardstick }
 import ./selection { Rules, Selector }
@@ -20,52 +23,16 @@ import ./tuning
 
 pub type Gains = pi.Gains
 pub type Sample = scoring.Sample
-pub type Limits = scoring.Limits
+pub type Limits = limits.Limits
 pub type Controller = selection.Controller
 pub type Handover = selection.Handover
 pub type Reason = selection.Reason
 pub type Settings = tuning.Settings
 pub type Setting = tuning.Setting
-
-pub type SetupError =
-  | bad_setting(Setting)
-  | bad_gains(Controller)
-  | opposes_fallback(Size)
-  | bad_start
-
-pub type ReadingError = not_finite | too_large | out_of_range
-pub data NoSuchCandidate { index: Int }
-pub data NoSuchBand { band: Int }
-
-SetupError is Shown {
-  fn text(self) -> Text {
-    match self {
-      :bad_setting(setting) => "{setting.name} has to be {setting.requirement}"
-      :bad_gains(controller) => "{controller} needs finite gains of one sign, with integral action"
-      :opposes_fallback(index) => "candidate {index} acts in the opposite direction to the fallback"
-      :bad_start =>
-        "the starting sample isn't finite, is too large, is outside sensor_range, or needs a load"
-    }
-  }
-}
-
-ReadingError is Shown {
-  fn text(self) -> Text {
-    match self {
-      :not_finite => "a reading isn't finite"
-      :too_large => "a reading is so large that the arithmetic would overflow"
-      :out_of_range => "the measurement is outside sensor_range"
-    }
-  }
-}
-
-NoSuchCandidate is Shown {
-  fn text(self) -> Text { "there's no candidate {@index}" }
-}
-
-NoSuchBand is Shown {
-  fn text(self) -> Text { "there's no band {@band}" }
-}
+pub type SetupError = errors.SetupError
+pub type ReadingError = errors.ReadingError
+pub type NoSuchCandidate = errors.NoSuchCandidate
+pub type NoSuchBand = errors.NoSuchBand
 
 pub type Supervisor {
   candidates: List<Gains>,
@@ -698,17 +665,6 @@ fn gains_of(controller: Controller, candidates: [Gains], fallback: Gains) -> Gai
   }
 }
 
-fn check_bank(candidates: [Gains], fallback: Gains, period: Duration) fails SetupError {
-  if not Pi(fallback, period, 0.0).is_reversible() { fail :bad_gains(:fallback) }
-  for index, gains in candidates {
-    if not Pi(gains, period, 0.0).is_reversible() { fail :bad_gains(:candidate(index)) }
-
-    // One that pushes the wrong way could pin the actuator at its limit, where the data stops
-    // moving and might never rule it out.
-    if (gains.integral > 0.0) != (fallback.integral > 0.0) { fail :opposes_fallback(index) }
-  }
-}
-
 // What's left after one period of something that fades with this time constant.
 fn share_left(period: Duration, time_constant: Duration) -> scoring.Share {
   require period > 0s, time_constant > 0s
@@ -746,17 +702,6 @@ fn usable_load(sample: Sample) -> F64? {
 }
 
 // The claims above use these terms.
-
-// Whether they're finite and of one sign, with integral action at this period.
-spec fn are_usable(gains: Gains, period: Duration) -> Bool {
-  per_sample = gains.integral * period.float_seconds()
-  (gains.proportional + per_sample).is_finite()
-    and if per_sample > 0.0 {
-      gains.proportional >= 0.0
-    } else {
-      per_sample < 0.0 and gains.proportional <= 0.0
-    }
-}
 
 spec fn Supervisor.sensor_can_give(self, measurement: F64) -> Bool {
   measurement.is_finite() and @sensor_range.low <= measurement <= @sensor_range.high

@@ -1,5 +1,5 @@
 // The settings of a supervisor, and the values that each may have.
-import ./scoring { Limits }
+import ./limits { Limits }
 
 pub data Settings {
   // The time between samples.

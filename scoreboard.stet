@@ -1,5 +1,6 @@
 // Keeps what one band has learned about the controllers: their scores, and who is ruled out.
-import ./scoring { Sample, Scorecard, Trial, Yardstick }
+import ./samples { Sample }
+import ./scoring { Scorecard, Trial, Yardstick }
 
 // The lists have an item for each candidate, in order.
 pub data Scoreboard { cards: List<Scorecard>, fallback_card: Scorecard, is_out: List<Bool> }

@@ -5,12 +5,7 @@
 // data is a real trial of it. This is the fictitious reference of unfalsified control.
 import ./limits { Limits }
 import ./pi { Gains, Pi }
-
-pub data Sample {
-  applied: F64,       // The output that was sent to the actuator.
-  measurement: F64,   // The reading that was taken just before that output was applied.
-  load: F64? = none,  // The load on the process, such as a heater's flow, if it was measured.
-}
+import ./samples { Sample }
 
 pub type Share = F64 where 0.0 <= it <= 1.0
 

@@ -15,6 +15,7 @@ import ./errors
 import ./gain_checks { are_usable, check_bank }
 import ./limits
 import ./pi
+import ./samples
 import ./scoreboard { Scoreboard }
 import ./scoring { Trial, Yardstick }
 import ./selection { Rules, Selector }
@@ -22,7 +23,7 @@ import ./spells { Side, Spell }
 import ./tuning
 
 pub type Gains = pi.Gains
-pub type Sample = scoring.Sample
+pub type Sample = samples.Sample
 pub type Limits = limits.Limits
 pub type Controller = selection.Controller
 pub type Handover = selection.Handover
@@ -222,12 +223,7 @@ pub fn Supervisor.new(
   if tuning.first_invalid(settings) is some(setting) { fail :bad_setting(setting) }
   period = settings.period
   check_bank(candidates, fallback, period)
-  if not (is_small_enough(start) and settings.sensor_range.has(start.measurement)) {
-    fail :bad_start
-  }
-
-  needs_load = start.load is not none or not settings.boundaries.is_empty()
-  if needs_load and usable_load(start) is none { fail :bad_start }
+  first = samples.checked_start(start, settings)
 
   bands = Bands {
     boundaries: settings.boundaries,
@@ -235,14 +231,13 @@ pub fn Supervisor.new(
     settling_time: settings.settling_time else settings.averaging_time,
   }
 
-  visit = Visit { band: if start.load is some(load) { bands.holding(load) } else { 0 } }
+  visit = Visit { band: if first.load is some(load) { bands.holding(load) } else { 0 } }
   rules = Rules {
     minimum_stay: settings.minimum_stay,
     margin: settings.margin,
     score_limit: settings.score_limit,
   }
 
-  reached = cut_to(settings.output_limits, start)
   Supervisor {
     candidates,
     fallback,
@@ -257,11 +252,11 @@ pub fn Supervisor.new(
     },
     bands,
     visit,
-    trials: candidates.map(gains => Trial(gains, period, reached)),
-    fallback_trial: Trial(fallback, period, reached),
+    trials: candidates.map(gains => Trial(gains, period, first)),
+    fallback_trial: Trial(fallback, period, first),
     boards: List.filled(settings.boundaries.size + 1, Scoreboard(candidates.size)),
     selector: Selector(candidates.size, rules),
-    driver: Driver.at_rest(candidates.first() else fallback, period, reached.applied),
+    driver: Driver.at_rest(candidates.first() else fallback, period, first.applied),
   }
 }
 
@@ -482,12 +477,8 @@ pub fn Supervisor.observe(edit self, sample: Sample) -> Handover? fails ReadingE
 
 // Does all that `observe` does, except that it changes nothing if it fails.
 fn Supervisor.take_sample(edit self, reported: Sample) -> Handover? fails ReadingError {
-  if not is_finite(reported) { fail :not_finite }
-  if not @sensor_range.has(reported.measurement) { fail :out_of_range }
-  if not is_small_enough(reported) { fail :too_large }
-
-  sample = cut_to(@yardstick.limits, reported)
-  visit = @visit.after(usable_load(sample), @bands, @period)
+  sample = samples.checked(reported, @sensor_range, @yardstick.limits)
+  visit = @visit.after(sample.load, @bands, @period)
   spell = @spell.after(sample.applied, @yardstick.limits, @period)
   is_paused = spell.pauses_scoring(@averaging_time) or visit.pauses_scoring(@bands.settling_time)
   edit board = @boards[visit.band]
@@ -672,33 +663,6 @@ fn share_left(period: Duration, time_constant: Duration) -> scoring.Share {
   rate = period.float_seconds() / time_constant.float_seconds()
   prove 0.0 <= rate <= 1e20
   1.0 / (1.0 + rate)
-}
-
-fn is_finite(sample: Sample) -> Bool {
-  sample.applied.is_finite() and sample.measurement.is_finite()
-}
-
-// Scores square the distances between readings, which overflows from about 1e154. If a sample that
-// only just fit were accepted, the way back from it could overflow. Every ordinary sample would
-// then be refused for good, since a refusal changes nothing. The gap leaves room to divide by a
-// gain and the tolerance.
-const largest_reading = 1e100
-
-fn is_small_enough(sample: Sample) -> Bool {
-  sample.applied.abs() <= largest_reading and sample.measurement.abs() <= largest_reading
-}
-
-// The actuator can't give an output beyond its limits. To the scores, one would look like a huge
-// move of the target, which hides bad tracking.
-fn cut_to(limits: Limits, sample: Sample) -> Sample {
-  Sample { ..sample, applied: limits.nearest(sample.applied) }
-}
-
-// Control doesn't need the load, so a broken one counts as none. If its samples were refused,
-// integral action would stop while commands went on succeeding.
-fn usable_load(sample: Sample) -> F64? {
-  load = try sample.load
-  if load.abs() <= largest_reading { load } else { none }
 }
 
 // The claims above use these terms.

@@ -523,7 +523,7 @@ pub fn Supervisor.rule_out(edit self, index: Int) -> Handover? fails NoSuchCandi
   claim if succeeds { @has_replaced(old self, @band(), index, result) }
   claim if succeeds and (old self).ruled_out()[index] { identical(self, old self) }
 
-  @put_out(@visit.band, index)
+  @put_out(@visit.band, @checked_candidate(index))
 }
 
 // Does what `rule_out` does, in any one band. Only in the present one can that move control.
@@ -536,13 +536,12 @@ pub fn Supervisor.rule_out_in(edit self, band: Int, index: Int) -> Handover?
   claim if succeeds { @has_replaced(old self, band, index, result) }
   claim if succeeds and (old @boards)[band].is_out[index] { identical(self, old self) }
 
-  @put_out(@checked_band(band), index)
+  @put_out(@checked_band(band), @checked_candidate(index))
 }
 
-fn Supervisor.put_out(edit self, band: Size, index: Int) -> Handover? fails NoSuchCandidate {
-  require band < @boards.size
+fn Supervisor.put_out(edit self, band: Size, index: Size) -> Handover? {
+  require band < @boards.size, index < @candidates.size
 
-  if not (0 <= index < @candidates.size) { fail NoSuchCandidate { index } }
   edit board = @boards[band]
   board.is_out[index] = true
 
@@ -565,8 +564,7 @@ pub fn Supervisor.reset(edit self, index: Int) fails NoSuchCandidate {
   // Resetting a candidate that isn't ruled out is harmless.
   claim if succeeds and not (old self).ruled_out()[index] { identical(self, old self) }
 
-  if not (0 <= index < @candidates.size) { fail NoSuchCandidate { index } }
-  @boards[@visit.band].reset(index, @selector.rules.score_limit)
+  @let_in(@visit.band, @checked_candidate(index))
 }
 
 // Does what `reset` does, in any one band.
@@ -577,9 +575,13 @@ pub fn Supervisor.reset_in(edit self, band: Int, index: Int) fails NoSuchBand | 
   claim if succeeds { @is_reset_of(old self, band, index) }
   claim if succeeds and not (old @boards)[band].is_out[index] { identical(self, old self) }
 
-  edit board = @boards[@checked_band(band)]
-  if not (0 <= index < @candidates.size) { fail NoSuchCandidate { index } }
-  board.reset(index, @selector.rules.score_limit)
+  @let_in(@checked_band(band), @checked_candidate(index))
+}
+
+fn Supervisor.let_in(edit self, band: Size, index: Size) {
+  require band < @boards.size, index < @candidates.size
+
+  @boards[band].reset(index, @selector.rules.score_limit)
 }
 
 pub fn Supervisor.in_charge(self) -> Controller {
@@ -645,6 +647,11 @@ pub fn Supervisor.ruled_out_in(self, band: Int) -> [Bool] fails NoSuchBand {
 fn Supervisor.checked_band(self, band: Int) -> Size fails NoSuchBand {
   if not (0 <= band < @boards.size) { fail NoSuchBand { band } }
   band
+}
+
+fn Supervisor.checked_candidate(self, index: Int) -> Size fails NoSuchCandidate {
+  if not (0 <= index < @candidates.size) { fail NoSuchCandidate { index } }
+  index
 }
 
 fn gains_of(controller: Controller, candidates: [Gains], fallback: Gains) -> Gains {

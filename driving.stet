@@ -11,23 +11,25 @@ pub type Driver {
   // This controller's latest command, if it has given one since the last sample.
   pub readonly commanded: Command? = none,
   // The same for a controller that has lost control since that sample. It may yet be applied.
-  pub readonly interrupted: Account? = none,
+  pub readonly interrupted: ExplainedOutput? = none,
   // What a controller would inherit if it took over before the next sample.
-  pub readonly last_applied: Account,
+  pub readonly last_applied: ExplainedOutput,
 }
 
 pub data Command { error: F64, output: F64 }
 
 // An output, with the integral term that's in it and the error that explains the rest.
-pub data Account { output: F64, baseline: F64, error: F64 }
+pub data ExplainedOutput { output: F64, integral_term: F64, error: F64 }
 
-fn Account.at_rest(output: F64) -> Account { Account { output, baseline: output, error: 0.0 } }
+fn ExplainedOutput.at_rest(output: F64) -> ExplainedOutput {
+  ExplainedOutput { output, integral_term: output, error: 0.0 }
+}
 
 // The error only explains as much as was commanded. Any more was the caller's own choice.
-fn Account.applied_as(self, applied: F64) -> Account {
-  if applied == @output { return Account { ..self, output: applied } }
-  baseline = median(@baseline, applied, @baseline + (applied - @output))
-  Account { ..self, output: applied, baseline }
+fn ExplainedOutput.applied_as(self, applied: F64) -> ExplainedOutput {
+  if applied == @output { return ExplainedOutput { ..self, output: applied } }
+  integral_term = median(@integral_term, applied, @integral_term + (applied - @output))
+  ExplainedOutput { ..self, output: applied, integral_term }
 }
 
 // Output that's only there because of an error from the time of a takeover, and that comes and goes
@@ -51,7 +53,7 @@ fn Carryover.fade(edit self, share: F64) {
 
 // Begins as if the controller had been holding the process on target with this output.
 pub fn Driver.at_rest(gains: Gains, period: Duration, applied: F64) -> Driver {
-  Driver { controller: Pi(gains, period, applied), last_applied: Account.at_rest(applied) }
+  Driver { controller: Pi(gains, period, applied), last_applied: ExplainedOutput.at_rest(applied) }
 }
 
 // Returns the output to apply, or none if the error is so large that it would overflow.
@@ -97,29 +99,29 @@ pub fn Driver.hand_over_now(edit self, gains: Gains, period: Duration) {
   @interrupted = @last_asked()
   @commanded = none
   @hold()
-  @controller = Pi(gains, period, @controller.baseline)
+  @controller = Pi(gains, period, @controller.integral_term)
 }
 
 // The latest command since the last sample, whichever controller gave it. A repeat is put down to
 // the error behind the output that it repeats.
-pub fn Driver.last_asked(self) -> Account? {
+pub fn Driver.last_asked(self) -> ExplainedOutput? {
   command = @commanded else return @interrupted
   error = if @held_output is none { command.error } else { @carryover.error }
-  Account { output: command.output, baseline: @controller.baseline, error }
+  ExplainedOutput { output: command.output, integral_term: @controller.integral_term, error }
 }
 
 fn Driver.end_period(edit self, applied: F64) {
   @last_applied = if @last_asked() is some(asked) {
     asked.applied_as(applied)
   } else {
-    Account.at_rest(applied)
+    ExplainedOutput.at_rest(applied)
   }
 
-  @forget_commands()
+  @cancel_commands()
 }
 
 // Goes on as if no controller had given a command since the last sample.
-pub fn Driver.forget_commands(edit self) {
+pub fn Driver.cancel_commands(edit self) {
   @commanded = none
   @interrupted = none
 }
@@ -130,9 +132,9 @@ pub spec fn Driver.without_commands(self) -> Driver {
 
 // Splits the last applied output into an integral term and a carryover, and has commands repeat it.
 fn Driver.hold(edit self) {
-  Account { output, baseline, error } = @last_applied
-  @controller.restart(baseline)
-  @carryover = Carryover { output: output - baseline, error }
+  ExplainedOutput { output, integral_term, error } = @last_applied
+  @controller.restart(integral_term)
+  @carryover = Carryover { output: output - integral_term, error }
   @held_output = output
 }
 

@@ -22,7 +22,7 @@ pub type Trial { pub readonly controller: Pi, last_target: F64, pub readonly mea
 
 // How well those targets were tracked. The means are fading ones, so that a score follows a process
 // that changes.
-pub type Scorecard { mean_cost: F64, mean_demand: F64, pub readonly score: F64 }
+pub type Scorecard { mean_squared_error: F64, mean_squared_movement: F64, pub readonly score: F64 }
   claim @score.is_finite()
 
 // Begins as if the controller had been holding the process on target at the given sample.
@@ -34,7 +34,9 @@ pub fn Trial.new(gains: Gains, period: Duration, start: Sample) -> Trial {
   }
 }
 
-pub fn Scorecard.new() -> Scorecard { Scorecard { mean_cost: 0.0, mean_demand: 0.0, score: 0.0 } }
+pub fn Scorecard.new() -> Scorecard {
+  Scorecard { mean_squared_error: 0.0, mean_squared_movement: 0.0, score: 0.0 }
+}
 
 // Returns the trial and its card with one more sample in them, or none if their numbers would
 // overflow. A paused sample is worked backward like any other, but is left out of the means and the
@@ -55,14 +57,14 @@ pub fn Trial.after(
   is_stopped = is_stopped_by(yardstick.limits, wanted, sample.applied)
   target = if is_stopped { @last_target } else { exact_target }
 
-  // The demand is how far the target moves, and not its size, which would depend on where the
-  // measurement's scale has its zero.
+  // The error is weighed against the target's movement, and not its size, which would depend on
+  // where the measurement's scale has its zero.
   weight = yardstick.newest_weight
   mean_target = blend(@mean_target, target, weight)
-  mean_cost = blend(card.mean_cost, square(target - sample.measurement), weight)
-  mean_demand = blend(card.mean_demand, square(target - @mean_target), weight)
-  recent = (mean_cost / (mean_demand + square(yardstick.tolerance))).sqrt()
-  if not (recent.is_finite() and mean_demand.is_finite() and exact_target.is_finite()) {
+  mean_squared_error = blend(card.mean_squared_error, square(target - sample.measurement), weight)
+  mean_squared_movement = blend(card.mean_squared_movement, square(target - @mean_target), weight)
+  recent = (mean_squared_error / (mean_squared_movement + square(yardstick.tolerance))).sqrt()
+  if not (recent.is_finite() and mean_squared_movement.is_finite() and exact_target.is_finite()) {
     return none
   }
 
@@ -75,7 +77,7 @@ pub fn Trial.after(
   // weren't remembered, it would win control straight back and oscillate again.
   score = max(recent, card.score * yardstick.retention)
   trial = Trial { controller, last_target: target, mean_target }
-  (trial, Scorecard { mean_cost, mean_demand, score })
+  (trial, Scorecard { mean_squared_error, mean_squared_movement, score })
 }
 
 // Forgets any part of the score that's over the limit. The means stay as they are.

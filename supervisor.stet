@@ -440,7 +440,9 @@ pub fn Supervisor.observe(edit self, sample: Sample) -> Handover? fails ReadingE
   // A handover between samples inherits the same, whether it came before this one or comes after.
   claim if succeeds and (old @driver).last_asked() is some(asked) {
     identical(@driver.last_applied.error, asked.error)
-      and if asked.output == reached { identical(@driver.last_applied.baseline, asked.baseline) }
+      and if asked.output == reached {
+        identical(@driver.last_applied.integral_term, asked.integral_term)
+      }
   }
 
   claim if succeeds and @held_output() is not none { @holds_last_output() }
@@ -470,7 +472,7 @@ pub fn Supervisor.observe(edit self, sample: Sample) -> Handover? fails ReadingE
 
   @take_sample(sample) catch error {
     // There's no knowing what became of those commands, so a later sample mustn't answer them.
-    @driver.forget_commands()
+    @driver.cancel_commands()
     fail error
   }
 }
@@ -739,11 +741,11 @@ internal spec fn Supervisor.last_output(self) -> F64 { @driver.last_applied.outp
 // Whether commands repeat that output, and then carry on with its integral term and its error.
 spec fn Supervisor.holds_last_output(self) -> Bool {
   @held_output() == @last_output()
-    and identical(@integral_term(), @driver.last_applied.baseline)
+    and identical(@integral_term(), @driver.last_applied.integral_term)
     and identical(@inherited_error(), @driver.last_applied.error)
 }
 
-pub spec fn Supervisor.integral_term(self) -> F64 { @driver.controller.baseline }
+pub spec fn Supervisor.integral_term(self) -> F64 { @driver.controller.integral_term }
 
 // What a takeover still adds to a command for this error.
 pub spec fn Supervisor.carryover_for(self, error: F64) -> F64 { @driver.carryover.at(error) }

@@ -122,7 +122,7 @@ fn Textbook.observe(edit self, reported: F64, new_gains: Gains?) {
 }
 
 // A supervisor and a textbook controller that are given the same calls.
-data Trial {
+data Comparison {
   setup: Setup,
   bank: Supervisor,
   textbook: Textbook,
@@ -132,7 +132,7 @@ data Trial {
   leaders: List<Controller> = [],
 }
 
-fn Trial.command(edit self, target: F64, measurement: F64) -> F64 {
+fn Comparison.command(edit self, target: F64, measurement: F64) -> F64 {
   if @newcomer.take() is some(gains) { @textbook = Textbook { ..@standby, gains } }
   output = @bank.command(target, measurement)
   expect (output - @textbook.command(target - measurement)).abs() < 1e-9
@@ -140,7 +140,7 @@ fn Trial.command(edit self, target: F64, measurement: F64) -> F64 {
   output
 }
 
-fn Trial.observe(edit self, applied: F64, measurement: F64) {
+fn Comparison.observe(edit self, applied: F64, measurement: F64) {
   handover = @bank.observe(Sample { applied, measurement })
   @note(handover)
   @standby = @textbook
@@ -149,14 +149,14 @@ fn Trial.observe(edit self, applied: F64, measurement: F64) {
   expect @bank.gains() == @textbook.gains
 }
 
-fn Trial.note(edit self, handover: Handover?) {
+fn Comparison.note(edit self, handover: Handover?) {
   leader = handover?.to else return
   @leaders.push(leader)
   @newcomer = @setup.gains_of(leader)
 }
 
 // A cooler's readings are mirrored, so the same steps ask the same of both processes.
-fn run(setup: Setup, steps: [Step]) -> Trial {
+fn run(setup: Setup, steps: [Step]) -> Comparison {
   textbook = Textbook {
     gains: setup.gains_of(:candidate(0)),
     seconds: setup.pace.seconds,
@@ -165,30 +165,30 @@ fn run(setup: Setup, steps: [Step]) -> Trial {
 
   sign = setup.process.direction
   standby = Textbook { ..textbook, inherited: textbook.integral_term }
-  var trial = Trial { setup, bank: setup.new_bank(), textbook, standby }
+  var comparison = Comparison { setup, bank: setup.new_bank(), textbook, standby }
   for step in steps {
     match step {
       :control(target, reading) => {
-        applied = trial.command(sign * F64(target), sign * F64(reading))
-        trial.observe(applied, sign * F64(reading))
+        applied = comparison.command(sign * F64(target), sign * F64(reading))
+        comparison.observe(applied, sign * F64(reading))
       }
-      :command(target, reading) => _ = trial.command(sign * F64(target), sign * F64(reading))
-      :observe(applied, reading) => trial.observe(F64(applied), sign * F64(reading))
-      :reset(index) => trial.bank.reset(index) catch _ { expect index < 0 or index > 2 }
+      :command(target, reading) => _ = comparison.command(sign * F64(target), sign * F64(reading))
+      :observe(applied, reading) => comparison.observe(F64(applied), sign * F64(reading))
+      :reset(index) => comparison.bank.reset(index) catch _ { expect index < 0 or index > 2 }
       :rule_out(index) if 0 <= index <= 2 => {
-        handover = trial.bank.rule_out(index)
-        trial.note(handover)
+        handover = comparison.bank.rule_out(index)
+        comparison.note(handover)
       }
-      :rule_out(index) => { expect trial.bank.rule_out(index) fails }
+      :rule_out(index) => { expect comparison.bank.rule_out(index) fails }
       :broken_reading => {
-        expect trial.bank.command(0.0, F64.nan()) fails :not_finite
-        expect trial.bank.observe(Sample { applied: 0.0, measurement: 1e200 }) fails :too_large
-        trial.textbook.error = none  // A refused sample cancels any command.
+        expect comparison.bank.command(0.0, F64.nan()) fails :not_finite
+        expect comparison.bank.observe(Sample { applied: 0.0, measurement: 1e200 }) fails :too_large
+        comparison.textbook.error = none  // A refused sample cancels any command.
       }
     }
   }
 
-  trial
+  comparison
 }
 
 test "commands match a textbook controller's, for calls in any order" (
@@ -212,9 +212,10 @@ test "they match over a long run, in which every controller takes over many time
     })
   }
 
-  trial = run(Setup { pace: each(Pace.all), process: each(Process.all), first_output: 3 }, steps)
+  comparison =
+    run(Setup { pace: each(Pace.all), process: each(Process.all), first_output: 3 }, steps)
   for controller in [Controller.fallback, :candidate(0), :candidate(1), :candidate(2)] {
-    expect trial.leaders.count(leader => leader == controller) >= 3
+    expect comparison.leaders.count(leader => leader == controller) >= 3
   }
 }
 
@@ -231,8 +232,9 @@ test "they match when candidates are often ruled out by hand, at any point in a 
     })
   }
 
-  trial = run(Setup { pace: each(Pace.all), process: each(Process.all), first_output: 3 }, steps)
-  expect trial.leaders.size >= 100 and trial.leaders.has(:fallback)
+  comparison =
+    run(Setup { pace: each(Pace.all), process: each(Process.all), first_output: 3 }, steps)
+  expect comparison.leaders.size >= 100 and comparison.leaders.has(:fallback)
 }
 
 test "a cooler is scored and driven exactly as its mirror image is" (

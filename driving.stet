@@ -7,16 +7,19 @@ import ./pi { Gains, Pi }
 pub type Driver {
   pub readonly controller: Pi,
   pub readonly carryover: Carryover = Carryover {},
-  pub readonly held_output: F64? = none,
-  // This controller's latest command, if it has given one since the last sample.
-  pub readonly commanded: Command? = none,
-  // The same for a controller that has lost control since that sample. It may yet be applied.
-  pub readonly interrupted: ExplainedOutput? = none,
+  // Whether commands repeat the last applied output.
+  pub readonly is_repeating: Bool = false,
+  // The latest command since the last sample, whichever controller gave it.
+  pub readonly pending: Command? = none,
   // What a controller would inherit if it took over before the next sample.
   pub readonly last_applied: ExplainedOutput,
 }
 
-pub data Command { error: F64, output: F64 }
+pub data Command {
+  error: F64,                    // The error that it answered.
+  asked: ExplainedOutput,        // A repeat is explained by the error behind what it repeats.
+  is_interrupted: Bool = false,  // Whether its controller has lost control. It may yet be applied.
+}
 
 // An output, with the integral term that's in it and the error that explains the rest.
 pub data ExplainedOutput { output: F64, integral_term: F64, error: F64 }
@@ -27,9 +30,17 @@ fn ExplainedOutput.at_rest(output: F64) -> ExplainedOutput {
 
 // The error only explains as much as was commanded. Any more was the caller's own choice.
 fn ExplainedOutput.applied_as(self, applied: F64) -> ExplainedOutput {
+  // The sum below would turn an integral term of -0.0 into 0.0, and `observe` claims that a command
+  // that's applied as given leaves that term the same, bit for bit.
   if applied == @output { return ExplainedOutput { ..self, output: applied } }
+
   integral_term = median(@integral_term, applied, @integral_term + (applied - @output))
   ExplainedOutput { ..self, output: applied, integral_term }
+}
+
+// The part of the output that the error explains.
+fn ExplainedOutput.carryover(self) -> Carryover {
+  Carryover { output: @output - @integral_term, error: @error }
 }
 
 // Output that's only there because of an error from the time of a takeover, and that comes and goes
@@ -60,35 +71,33 @@ pub fn Driver.at_rest(gains: Gains, period: Duration, applied: F64) -> Driver {
 pub fn Driver.command(edit self, error: F64, limits: Limits) -> F64? {
   wanted = @controller.output(error) + @carryover.at(error)
   if not wanted.is_finite() { return none }
-  output = limits.nearest(@held_output else wanted)
-  @commanded = Command { error, output }
+  output = limits.nearest(if @is_repeating { @last_applied.output } else { wanted })
+  asked = ExplainedOutput {
+    output,
+    integral_term: @controller.integral_term,
+    error: if @is_repeating { @carryover.error } else { error },
+  }
+
+  @pending = Command { error, asked }
   output
 }
 
-// Ends a sample. If no command was asked for, someone else chose the output, so the next command
-// has to take over from them.
+// Goes on as if no controller had given a command since the last sample.
+pub fn Driver.cancel_commands(edit self) { @pending = none }
+
+// Ends a period at whose sample control stays where it is.
 pub fn Driver.follow(edit self, applied: F64) {
-  commanded = @commanded
+  command = @own_command()
   @end_period(applied)
-  command = commanded else return @hold()
-  if @held_output is none {
-    _ = @controller.follow(applied)
-
-    // With a steady error, following moved a share of the carryover into the integral term. It
-    // fades by that share whatever the error, since a smaller one may only be a bad reading.
-    @carryover.fade(@controller.proportional_share())
-  } else {
-    @hold()
-
-    // The controller's own proportional term now explains some of what's left.
-    output = @carryover.at(command.error) - @controller.proportional_term(command.error)
-    @carryover = Carryover { output, error: command.error }
+  match command {
+    // The output was set by hand or by the previous controller, so this one has to take over.
+    none => @begin_repeat()
+    some(repeat) if @is_repeating => @end_repeat(repeat.error)
+    some(_) => @integrate(applied)
   }
-
-  @held_output = none
 }
 
-// Ends a sample at which another controller takes over.
+// Ends a period at whose sample another controller takes over.
 pub fn Driver.hand_over(edit self, gains: Gains, period: Duration, applied: F64) {
   @end_period(applied)
   @hand_over_now(gains, period)
@@ -96,46 +105,58 @@ pub fn Driver.hand_over(edit self, gains: Gains, period: Duration, applied: F64)
 
 // Has another controller take over from the latest sample, without waiting for the next.
 pub fn Driver.hand_over_now(edit self, gains: Gains, period: Duration) {
-  @interrupted = @last_asked()
-  @commanded = none
-  @hold()
-  @controller = Pi(gains, period, @controller.integral_term)
+  if edit @pending is some(command) { command.is_interrupted = true }
+  @controller = Pi(gains, period, @last_applied.integral_term)
+  @begin_repeat()
 }
 
-// The latest command since the last sample, whichever controller gave it. A repeat is put down to
-// the error behind the output that it repeats.
-pub fn Driver.last_asked(self) -> ExplainedOutput? {
-  command = @commanded else return @interrupted
-  error = if @held_output is none { command.error } else { @carryover.error }
-  ExplainedOutput { output: command.output, integral_term: @controller.integral_term, error }
+// The pending command, if the controller that's now in charge gave it.
+pub fn Driver.own_command(self) -> Command? {
+  command = try @pending
+  if command.is_interrupted { none } else { command }
 }
 
 fn Driver.end_period(edit self, applied: F64) {
-  @last_applied = if @last_asked() is some(asked) {
-    asked.applied_as(applied)
-  } else {
-    ExplainedOutput.at_rest(applied)
+  @last_applied = match @pending {
+    some(command) => command.asked.applied_as(applied)
+    none => ExplainedOutput.at_rest(applied)
   }
 
-  @cancel_commands()
+  @pending = none
 }
 
-// Goes on as if no controller had given a command since the last sample.
-pub fn Driver.cancel_commands(edit self) {
-  @commanded = none
-  @interrupted = none
+fn Driver.begin_repeat(edit self) {
+  @controller.restart(@last_applied.integral_term)
+  @carryover = @last_applied.carryover()
+  @is_repeating = true
 }
 
-pub spec fn Driver.without_commands(self) -> Driver {
-  Driver { ..self, commanded: none, interrupted: none }
+// From here the controller's own proportional term explains some of the output, and the carryover
+// only has to make up the rest.
+fn Driver.end_repeat(edit self, error: F64) {
+  @controller.restart(@last_applied.integral_term)
+  output = @last_applied.carryover().at(error) - @controller.proportional_term(error)
+  @carryover = Carryover { output, error }
+  @is_repeating = false
 }
 
-// Splits the last applied output into an integral term and a carryover, and has commands repeat it.
-fn Driver.hold(edit self) {
-  ExplainedOutput { output, integral_term, error } = @last_applied
-  @controller.restart(integral_term)
-  @carryover = Carryover { output: output - integral_term, error }
-  @held_output = output
+fn Driver.integrate(edit self, applied: F64) {
+  _ = @controller.follow(applied)
+
+  // With a steady error, following moved a share of the carryover into the integral term. It fades
+  // by that share whatever the error, since a smaller one may only be a bad reading.
+  @carryover.fade(@controller.proportional_share())
 }
 
 fn median(a: F64, b: F64, c: F64) -> F64 { max(min(a, b), min(max(a, b), c)) }
+
+pub spec fn Driver.without_commands(self) -> Driver { Driver { ..self, pending: none } }
+
+// How a command for this error would explain its output.
+pub spec fn Driver.explain(self, output: F64, error: F64) -> ExplainedOutput {
+  ExplainedOutput {
+    output,
+    integral_term: @controller.integral_term,
+    error: if @is_repeating { @carryover.error } else { error },
+  }
+}

@@ -76,6 +76,13 @@ test "output that the caller added stays, and output that the caller held back i
   expect outputs_for(edit driver, [0.0, 0.0]) == [applied, on_target]
 }
 
+test "a command that's applied as given keeps even the sign of an integral term of zero" {
+  var driver = Driver.at_rest(gains, 1s, -0.0)
+  expect driver.command(4.0, percent) == 10.0
+  driver.hand_over(gains, 1s, 10.0)
+  expect driver.controller.integral_term.bits() == (-0.0).bits()
+}
+
 test "a second handover doesn't tie a fault's output to the error that came after it" {
   var driver = after_brisk_one(50.0)
   expect driver.command(1.0, percent) == 50.0

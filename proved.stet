@@ -28,7 +28,7 @@ pub fn command_after_handover(
 
   if bank.observe(sample) is none { return none }
   for call in calls {
-    invariant bank.held_output() == bank.within_limits(sample.applied)
+    invariant bank.is_repeating()
     invariant bank.last_output() == bank.within_limits(sample.applied)
 
     make_call(edit bank, call) catch _ { continue }
@@ -54,11 +54,7 @@ pub fn command_after_ruling_out(
   var has_moved = false
   for call in calls {
     invariant bank.last_output() == bank.within_limits(sample.applied)
-    invariant if has_moved {
-      bank.held_output() == bank.last_output()
-    } else {
-      bank.in_charge() == first
-    }
+    invariant if has_moved { bank.is_repeating() } else { bank.in_charge() == first }
 
     make_call(edit bank, call) catch _ { continue }
     if call is :observe(_) { return none }
@@ -108,16 +104,16 @@ fn make_call(edit bank: Supervisor, call: Call) {
   }
 }
 
-// Nor is the bump just put off. With a steady error, the command that follows a held one moves by
+// Nor is the bump just put off. With a steady error, the command that follows a repeat moves by
 // no more than a period of integral action. This returns that move, or none if control changed
 // again.
-pub fn move_after_hold(edit bank: Supervisor, target: F64, measurement: F64) -> F64? {
-  proved require bank.held_output() is some(held) and bank.within_limits(held).abs() <= 1e6
+pub fn move_after_repeat(edit bank: Supervisor, target: F64, measurement: F64) -> F64? {
+  proved require bank.is_repeating() and bank.within_limits(bank.last_output()).abs() <= 1e6
 
   // The error is the one that it inherited, unless the integral term is the whole output, as it is
   // after a period with no command.
   proved require if bank.inherited_error() == 0.0 {
-    bank.held_output() is some(held) and bank.within_limits(held) == bank.integral_term()
+    bank.within_limits(bank.last_output()) == bank.integral_term()
   } else {
     bank.inherited_error() == target - measurement
   }
@@ -191,9 +187,11 @@ proof fn carryover_cancels(
 // A reading, however wild, can't get into the integral term by causing a handover or by following
 // one. This runs a period in which the command is applied, and returns whether control changed.
 pub fn run_period(edit bank: Supervisor, target: F64, measurement: F64) -> Bool {
-  spec was_held = (old bank).held_output() is not none
+  spec was_repeating = (old bank).is_repeating()
 
-  claim if succeeds and (result or was_held) { bank.integral_term() == (old bank).integral_term() }
+  claim if succeeds and (result or was_repeating) {
+    bank.integral_term() == (old bank).integral_term()
+  }
 
   applied = bank.command(target, measurement)
   bank.observe(Sample { applied, measurement }) is not none
@@ -211,7 +209,7 @@ pub fn rule_out_in_period(
 ) -> Bool {
   claim if succeeds and result {
     bank.integral_term() == (old bank).integral_term()
-      and if (old bank).held_output() is none {
+      and if not (old bank).is_repeating() {
         identical(bank.inherited_error(), target - measurement)
       }
   }

@@ -60,8 +60,12 @@ pub type Supervisor {
   }
   claim @selector.rules.score_limit >= 0.0 and @yardstick.limits.low < @yardstick.limits.high
   claim @period > 0s and @averaging_time > 0s
-  claim if @driver.held_output is some(output) { output.is_finite() }
   claim @driver.last_applied.output.is_finite()
+
+  // Until control moves, a pending command's explanation stays up to date.
+  claim if @driver.own_command() is some(command) {
+    identical(command.asked, @driver.explain(command.asked.output, command.error))
+  }
 
   // With no boundaries, no sample is ever paused for settling.
   claim if @bands.boundaries.is_empty() { @visit.age is none }
@@ -130,9 +134,9 @@ pub type Supervisor {
     identical(@driver.last_applied, (old @driver).last_applied)
   }
 
-  // A held output lasts until the next sample or handover, and a reset has no effect on commands.
+  // A repeat lasts until the next sample or handover, and a reset has no effect on commands.
   claim every pub method except [observe, rule_out, rule_out_in] {
-    identical(@held_output(), (old self).held_output())
+    @is_repeating() == (old self).is_repeating()
   }
   claim every pub method except [observe, rule_out, rule_out_in, command] {
     identical(@driver, old @driver)
@@ -215,8 +219,8 @@ pub fn Supervisor.new(
       and identical(result.fallback, fallback)
       and result.integral_term() == result.within_limits(start.applied)
       and result.inherited_error() == 0.0
-      and result.held_output() is none
-      and result.driver.last_asked() is none
+      and not result.is_repeating()
+      and not result.has_pending_command()
       and result.last_output() == result.within_limits(start.applied)
   }
 
@@ -276,22 +280,21 @@ pub fn Supervisor.command(edit self, target: F64, measurement: F64) -> F64 fails
   // It's refused for a number that isn't finite or an impossible measurement, and for nothing else.
   claim succeeds == (target.is_finite() and @sensor_can_give(measurement) and wanted.is_finite())
 
-  // A held output is repeated, whatever the target and the measurement are.
-  claim if succeeds and @held_output() is some(held) { result == @within_limits(held) }
+  // A repeat gives the last output, whatever the target and the measurement are.
+  claim if succeeds and @is_repeating() { result == @within_limits(@last_output()) }
 
   // It's remembered for the next sample, and has no other effect.
   claim if succeeds {
-    identical(@driver.commanded, some(Command { error, output: result }))
+    identical(@driver.pending, some(Command { error, asked: @driver.explain(result, error) }))
   }
 
   claim identical(@driver.without_commands(), (old @driver).without_commands())
-  claim identical(@selector, old @selector)
 
   // Any other command follows the PI law, with the gains in charge and any carryover.
-  claim if succeeds and @held_output() is none { result == @within_limits(wanted) }
+  claim if succeeds and not @is_repeating() { result == @within_limits(wanted) }
 
   // Once the process is on target, nothing is left of earlier errors but the integral term.
-  claim if succeeds and @held_output() is none and target == measurement {
+  claim if succeeds and not @is_repeating() and target == measurement {
     result == @within_limits(@integral_term())
   }
 
@@ -402,56 +405,52 @@ pub fn Supervisor.observe(edit self, sample: Sample) -> Handover? fails ReadingE
     }
   }
 
-  // The applied output is held after a handover, or a period with no command from whoever is in
+  // The applied output is repeated after a handover, or a period with no command from whoever is in
   // charge, and at no other time.
   claim if succeeds {
-    is_taking_over = result is not none or (old @driver).commanded is none
-    @driver.last_asked() is none
+    is_taking_over = result is not none or (old @driver).own_command() is none
+    not @has_pending_command()
       and @last_output() == @within_limits(sample.applied)
-      and if is_taking_over {
-        @held_output() == @within_limits(sample.applied)
-      } else {
-        @held_output() is none
-      }
+      and @is_repeating() == is_taking_over
   }
 
   // Taking over from a period with no command starts afresh from the applied output.
-  claim if succeeds and (old @driver).last_asked() is none {
+  claim if succeeds and not (old self).has_pending_command() {
     @integral_term() == reached and @inherited_error() == 0.0
   }
 
-  // Any other held output is put down to the error of the last command that wasn't a repeat.
-  claim if succeeds and result is not none and (old @driver).commanded is some(command) {
-    was_held = (old self).held_output() is not none
+  // Any other repeated output is put down to the error of the last command that wasn't a repeat.
+  claim if succeeds and result is not none and (old @driver).own_command() is some(command) {
+    was_repeating = (old self).is_repeating()
     identical(
       @inherited_error(),
-      if was_held { (old self).inherited_error() } else { command.error },
+      if was_repeating { (old self).inherited_error() } else { command.error },
     )
   }
 
   // If the command was applied, neither a handover nor a repeat moves the integral term.
   claim if succeeds
-      and (result is not none or (old self).held_output() is not none)
-      and (old @driver).commanded is some(command)
-      and command.output == reached {
+      and (result is not none or (old self).is_repeating())
+      and (old @driver).own_command() is some(command)
+      and command.asked.output == reached {
     identical(@integral_term(), (old self).integral_term())
   }
 
   // A handover between samples inherits the same, whether it came before this one or comes after.
-  claim if succeeds and (old @driver).last_asked() is some(asked) {
+  claim if succeeds and (old @driver).pending?.asked is some(asked) {
     identical(@driver.last_applied.error, asked.error)
       and if asked.output == reached {
         identical(@driver.last_applied.integral_term, asked.integral_term)
       }
   }
 
-  claim if succeeds and @held_output() is not none { @holds_last_output() }
+  claim if succeeds and @is_repeating() { @repeats_last_output() }
 
-  // When the hold ends, the carryover is what neither of the controller's terms explains.
+  // When the repeat ends, the carryover is what neither of the controller's terms explains.
   claim if succeeds
       and result is none
-      and (old self).held_output() is not none
-      and (old @driver).commanded is some(command) {
+      and (old self).is_repeating()
+      and (old @driver).own_command() is some(command) {
     inherited = Carryover {
       output: reached - @integral_term(),
       error: (old self).inherited_error(),
@@ -462,7 +461,7 @@ pub fn Supervisor.observe(edit self, sample: Sample) -> Handover? fails ReadingE
   }
 
   // From then on, no reading has any effect on the carryover. It only fades, at a fixed rate.
-  claim if succeeds and @held_output() is none and (old self).held_output() is none {
+  claim if succeeds and not @is_repeating() and not (old self).is_repeating() {
     share = @gains().proportional / (@gains().proportional + @integral_gain_per_sample())
     faded = (old @driver).carryover.output * share
     left = @driver.carryover.output
@@ -729,18 +728,23 @@ internal spec fn Supervisor.has_nobody_out_since(self, earlier: Supervisor) -> B
     }
 }
 
-// The output that commands repeat while a controller is taking over.
-pub spec fn Supervisor.held_output(self) -> F64? { @driver.held_output }
+// Whether a controller is taking over, so that commands repeat the last output.
+internal spec fn Supervisor.is_repeating(self) -> Bool { @driver.is_repeating }
+
+// The output that commands repeat, or none if they don't. It's for a caller's own claims.
+pub spec fn Supervisor.held_output(self) -> F64? {
+  if @is_repeating() { @last_output() } else { none }
+}
 
 // Whether any controller has given a command that the next sample would answer.
-internal spec fn Supervisor.has_pending_command(self) -> Bool { @driver.last_asked() is not none }
+internal spec fn Supervisor.has_pending_command(self) -> Bool { @driver.pending is not none }
 
 // The output of the latest sample or the start, cut to the limits.
 internal spec fn Supervisor.last_output(self) -> F64 { @driver.last_applied.output }
 
 // Whether commands repeat that output, and then carry on with its integral term and its error.
-spec fn Supervisor.holds_last_output(self) -> Bool {
-  @held_output() == @last_output()
+spec fn Supervisor.repeats_last_output(self) -> Bool {
+  @is_repeating()
     and identical(@integral_term(), @driver.last_applied.integral_term)
     and identical(@inherited_error(), @driver.last_applied.error)
 }
@@ -846,10 +850,10 @@ spec fn Supervisor.has_replaced(
   }
 
   // A command that was already given isn't forgotten, or taken for the new controller's.
-  keeps_command =
-    @driver.commanded is none and identical(@driver.last_asked(), earlier.driver.last_asked())
+  keeps_command = @driver.own_command() is none
+    and identical(@driver.pending?.asked, earlier.driver.pending?.asked)
 
-  is_reported and @stay() == 0s and chooses_best and @holds_last_output() and keeps_command
+  is_reported and @stay() == 0s and chooses_best and @repeats_last_output() and keeps_command
 }
 
 // Whether every band but this one has the same means, scores and ruled-out candidates as before.

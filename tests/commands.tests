@@ -260,7 +260,7 @@ test "after any fault, a steady error takes the output off a limit within a samp
   var bank = run(setup, steps).bank
   for fault in faults { control(edit bank, F64(fault)) }
 
-  // The first command may be a held one, and a handover would start the count again.
+  // The first command may be a repeat, and a handover would start the count again.
   (limit, reading) = each((limits.high, 1.0), (limits.low, -1.0))
   measurement = setup.process.direction * reading
   for _ in 0..2 { control(edit bank, measurement) }

@@ -9,6 +9,9 @@ pub module
 // A panic would leave the caller's process with no controller.
 must not panic
 
+// These define the terms that the claims use. None of their code runs.
+part claims/bands, claims/handovers, claims/output, claims/scores
+
 import ./bands { Bands, Visit }
 import ./driving { Carryover, Command, Driver }
 import ./errors
@@ -671,193 +674,4 @@ fn share_left(period: Duration, time_constant: Duration) -> scoring.Share {
   rate = period.float_seconds() / time_constant.float_seconds()
   prove 0.0 <= rate <= 1e20
   1.0 / (1.0 + rate)
-}
-
-// The claims above use these terms.
-
-spec fn Supervisor.sensor_can_give(self, measurement: F64) -> Bool {
-  measurement.is_finite() and @sensor_range.low <= measurement <= @sensor_range.high
-}
-
-pub spec fn Supervisor.output_limits(self) -> Limits { @yardstick.limits }
-
-pub spec fn Supervisor.within_limits(self, output: F64) -> F64 {
-  min(max(output, @output_limits().low), @output_limits().high)
-}
-
-internal spec fn Supervisor.side_reached_by(self, output: F64) -> Side? {
-  if output <= @output_limits().low { return :low }
-  if output >= @output_limits().high { :high } else { none }
-}
-
-// The limit at which a spell paused the latest sample, or none if it didn't.
-internal spec fn Supervisor.paused_at(self) -> Side? {
-  if @spell.age >= @averaging_time - @spell.age { @spell.side } else { none }
-}
-
-// Whether the load is between the present band's boundaries.
-spec fn Supervisor.band_holds(self, load: F64) -> Bool {
-  (lower, upper) = @band_ends()
-  lower <= load < upper
-}
-
-spec fn Supervisor.leaves_band(self, load: F64) -> Bool {
-  (lower, upper) = @band_ends()
-  load >= upper + @bands.deadband or load < lower - @bands.deadband
-}
-
-spec fn Supervisor.band_ends(self) -> (F64, F64) {
-  lower = @bands.boundaries.get(@band() - 1) else (-F64.infinity())
-  upper = @bands.boundaries.get(@band()) else F64.infinity()
-  (lower, upper)
-}
-
-// Whether the latest sample was paused by a change of band.
-spec fn Supervisor.is_settling(self) -> Bool {
-  @visit.age is some(age) and age < @bands.settling_time
-}
-
-// Whether everyone who is ruled out in a band was already out there.
-internal spec fn Supervisor.has_nobody_out_since(self, earlier: Supervisor) -> Bool {
-  @boards.size == earlier.boards.size
-    and @candidates.size == earlier.candidates.size
-    and every band, board in @boards {
-      every index, is_out in board.is_out {
-        if is_out { earlier.boards[band].is_out[index] }
-      }
-    }
-}
-
-// Whether a controller is taking over, so that commands repeat the last output.
-internal spec fn Supervisor.is_repeating(self) -> Bool { @driver.is_repeating }
-
-// The output that commands repeat, or none if they don't. It's for a caller's own claims.
-pub spec fn Supervisor.held_output(self) -> F64? {
-  if @is_repeating() { @last_output() } else { none }
-}
-
-// Whether any controller has given a command that the next sample would answer.
-internal spec fn Supervisor.has_pending_command(self) -> Bool { @driver.pending is not none }
-
-// The output of the latest sample or the start, cut to the limits.
-internal spec fn Supervisor.last_output(self) -> F64 { @driver.last_applied.output }
-
-// Whether commands repeat that output, and then carry on with its integral term and its error.
-spec fn Supervisor.repeats_last_output(self) -> Bool {
-  @is_repeating()
-    and identical(@integral_term(), @driver.last_applied.integral_term)
-    and identical(@inherited_error(), @driver.last_applied.error)
-}
-
-pub spec fn Supervisor.integral_term(self) -> F64 { @driver.controller.integral_term }
-
-// What a takeover still adds to a command for this error.
-pub spec fn Supervisor.carryover_for(self, error: F64) -> F64 { @driver.carryover.at(error) }
-
-pub spec fn Supervisor.inherited_error(self) -> F64 { @driver.carryover.error }
-
-pub spec fn Supervisor.integral_gain_per_sample(self) -> F64 {
-  @gains().integral * @period.float_seconds()
-}
-
-spec fn Supervisor.score_of(self, controller: Controller) -> F64 {
-  match controller {
-    :candidate(index) => @boards[@visit.band].cards[index].score
-    :fallback => @boards[@visit.band].fallback_card.score
-  }
-}
-
-spec fn Supervisor.is_out(self, controller: Controller) -> Bool {
-  controller is :candidate(index) and @ruled_out()[index]
-}
-
-spec fn Supervisor.clearly_beats(self, rival: Controller, holder: Controller) -> Bool {
-  @is_clearly_lower(@score_of(rival), @score_of(holder))
-}
-
-spec fn Supervisor.is_clearly_lower(self, score: F64, other: F64) -> Bool {
-  score < other and score <= other - @selector.rules.margin
-}
-
-// Whether these are the scoreboards that resetting one candidate in one band should leave.
-spec fn Supervisor.is_reset_of(self, earlier: Supervisor, band: Int, index: Int) -> Bool {
-  require 0 <= band < @boards.size, @boards.size == earlier.boards.size
-  require 0 <= index < @candidates.size, @candidates.size == earlier.candidates.size
-
-  (before, after) = (earlier.boards[band], @boards[band])
-  limit = @selector.rules.score_limit
-
-  // It lets that candidate in and cuts its score, and touches no other candidate and no history.
-  changes_one_candidate = every other, card in before.cards {
-    after.is_out[other] == (before.is_out[other] and other != index)
-      and after.cards[other].has_history_of(card)
-      and after.cards[other].score
-        == if other == index { min(card.score, limit) } else { card.score }
-  }
-
-  // If it lets a candidate back in, it cuts the fallback's score too.
-  cuts_fallback = after.fallback_card.has_history_of(before.fallback_card)
-    and if before.is_out[index] {
-      after.fallback_card.score == min(before.fallback_card.score, limit)
-    }
-
-  // It gives nobody a margin over the fallback that they didn't already have.
-  gives_no_margin = every other, card in before.cards {
-    if @is_clearly_lower(after.cards[other].score, after.fallback_card.score) {
-      @is_clearly_lower(card.score, before.fallback_card.score)
-    }
-  }
-
-  changes_one_candidate and cuts_fallback and gives_no_margin and @has_other_bands_of(earlier, band)
-}
-
-// Whether this candidate is out in this band, with nothing else changed on any scoreboard.
-spec fn Supervisor.has_only_put_out(self, earlier: Supervisor, band: Int, index: Int) -> Bool {
-  require 0 <= band < @boards.size, @boards.size == earlier.boards.size
-  require @candidates.size == earlier.candidates.size
-
-  (before, after) = (earlier.boards[band], @boards[band])
-  identical(after.cards, before.cards)
-    and identical(after.fallback_card, before.fallback_card)
-    and @has_other_bands_of(earlier, band)
-    and every other, was_out in before.is_out { after.is_out[other] == (was_out or other == index) }
-}
-
-// Whether this candidate has handed over, if it was in charge in this band. If it wasn't, control
-// and the output have to be as they were.
-spec fn Supervisor.has_replaced(
-  self,
-  earlier: Supervisor,
-  band: Int,
-  index: Int,
-  reported: Handover?,
-) -> Bool {
-  if not (band == @band() and earlier.in_charge() is :candidate(holder) and holder == index) {
-    return reported is none
-      and identical(@selector, earlier.selector)
-      and identical(@driver, earlier.driver)
-  }
-
-  is_reported = reported
-    == Handover { from: earlier.in_charge(), to: @in_charge(), reason: :ruled_out }
-
-  // The earliest of the best takes over, and the fallback only if no candidate remains.
-  chooses_best = every other, is_out in @ruled_out() {
-    is_out
-      or (@in_charge() is :candidate(winner)
-        and @score_of(@in_charge()) <= @score_of(:candidate(other))
-        and if other < winner { @score_of(@in_charge()) < @score_of(:candidate(other)) })
-  }
-
-  // A command that was already given isn't forgotten, or taken for the new controller's.
-  keeps_command = @driver.own_command() is none
-    and identical(@driver.pending?.asked, earlier.driver.pending?.asked)
-
-  is_reported and @stay() == 0s and chooses_best and @repeats_last_output() and keeps_command
-}
-
-// Whether every band but this one has the same means, scores and ruled-out candidates as before.
-spec fn Supervisor.has_other_bands_of(self, earlier: Supervisor, band: Int) -> Bool {
-  @boards.size == earlier.boards.size
-    and every other, board in earlier.boards { other == band or identical(@boards[other], board) }
 }

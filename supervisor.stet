@@ -313,8 +313,6 @@ pub fn Supervisor.command(edit self, target: F64, measurement: F64) -> F64 fails
 // settling time after a change of band.
 pub fn Supervisor.observe(edit self, sample: Sample) -> Handover? fails ReadingError {
   spec rules = (old @selector).rules
-  spec before = (old self).in_charge()
-  spec stayed = (old self).stay() + old @period
   spec reached = (old self).output_limits().nearest(sample.applied)
 
   claim if fails {
@@ -365,48 +363,8 @@ pub fn Supervisor.observe(edit self, sample: Sample) -> Handover? fails ReadingE
       }
   }
 
-  // Every change of control is reported, with its true reason, and starts a new stay.
-  claim if succeeds {
-    if result is some(handover) {
-      handover.from == before
-        and handover.to == @in_charge()
-        and handover.to != before
-        and (handover.reason == :ruled_out) == @is_out(before)
-        and @stay() == 0s
-    } else {
-      @in_charge() == before and @stay() == stayed
-    }
-  }
-
-  // A voluntary switch needs both the stay and the margin.
-  claim if succeeds and @in_charge() != before and not @is_out(before) {
-    stayed >= rules.minimum_stay and @clearly_beats(@in_charge(), before)
-  }
-
-  // The fallback is never outperformed by its own gains, whatever was reset.
-  claim if before == :fallback and @in_charge() is :candidate(winner) {
-    not identical(@candidates[winner], @fallback)
-  }
-
-  // A switch that's due isn't put off.
-  claim if succeeds and @in_charge() == before and stayed >= rules.minimum_stay {
-    every index, is_out in @ruled_out() { is_out or not @clearly_beats(:candidate(index), before) }
-  }
-
-  // Control goes to the best remaining candidate, and to the fallback only if there's none.
-  claim if succeeds and @in_charge() != before {
-    every index, is_out in @ruled_out() {
-      is_out
-        or (@in_charge() != :fallback and @score_of(@in_charge()) <= @score_of(:candidate(index)))
-    }
-  }
-
-  // Of candidates with equal scores, the earliest wins.
-  claim if succeeds and @in_charge() != before and @in_charge() is :candidate(winner) {
-    every index in 0..winner {
-      @ruled_out()[index] or @score_of(@in_charge()) < @score_of(:candidate(index))
-    }
-  }
+  claim if succeeds { @has_switched_if_due(old self, result) }
+  claim not @has_switched_to_twin(old self)
 
   // The applied output is repeated after a handover, or a period with no command from whoever is in
   // charge, and at no other time.

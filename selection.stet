@@ -45,6 +45,10 @@ pub fn Selector.review(
   require if @in_charge is :candidate(index) { index < scores.size }
   proved require scores.all(score => score.is_finite())
 
+  claim every index, was_out in old is_out {
+    is_out[index] == (was_out or scores[index] > @rules.score_limit)
+  }
+
   @stay += elapsed
   for index, score in scores {
     if score > @rules.score_limit { is_out[index] = true }

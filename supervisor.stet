@@ -312,9 +312,6 @@ pub fn Supervisor.command(edit self, target: F64, measurement: F64) -> F64 fails
 // stand still once the output has been at one limit for half the averaging time, and for the
 // settling time after a change of band.
 pub fn Supervisor.observe(edit self, sample: Sample) -> Handover? fails ReadingError {
-  spec rules = (old @selector).rules
-  spec reached = (old self).output_limits().nearest(sample.applied)
-
   claim if fails {
     identical(self, Supervisor { ..old self, driver: (old @driver).without_commands() })
   }
@@ -322,113 +319,27 @@ pub fn Supervisor.observe(edit self, sample: Sample) -> Handover? fails ReadingE
   claim if succeeds { @sensor_can_give(sample.measurement) }
   claim (fails :not_finite) == not (sample.applied.is_finite() and sample.measurement.is_finite())
 
-  // A load that clears the deadband moves to the band that holds it, and settling begins again. A
-  // broken load does just what a missing one does.
-  claim if succeeds {
-    if sample.load is some(load) and load.abs() <= 1e100 and (old self).leaves_band(load) {
-      @band() != (old self).band() and @band_holds(load) and @visit.age == 0s
-    } else {
-      @band() == (old self).band()
-        and if (old @visit).age is some(age) {
-          @visit.age == age + @period
-        } else {
-          @visit.age is none
-        }
-    }
-  }
-
-  // The sample counts in that band alone.
+  // Bands
+  claim if succeeds { @has_followed_load(old self, sample.load) }
   claim @has_other_bands_of(old self, @band())
 
-  // A sample rules a candidate out for a score over the limit, and for nothing else.
-  claim if succeeds {
-    every index, was_out in (old @boards)[@band()].is_out {
-      @ruled_out()[index] == (was_out or @score_of(:candidate(index)) > rules.score_limit)
-    }
-  }
+  // Scores
+  claim if succeeds { @has_ruled_out_by_score(old self) }
+  claim if succeeds { @has_timed_spell(old self, sample.applied) }
+  claim if succeeds and (@paused_at() is not none or @is_settling()) { @has_scores_of(old self) }
 
-  // A sample at the same limit lengthens the spell by a period, and any other starts afresh.
-  claim if succeeds {
-    side = @side_reached_by(sample.applied)
-    goes_on = side is not none and side == (old @spell).side
-    @spell == Spell { side, age: if goes_on { (old @spell).age + @period } else { 0s } }
-  }
-
-  // A paused sample changes no mean and no score, and rules nobody out.
-  claim if succeeds and (@paused_at() is not none or @is_settling()) {
-    identical(@boards, old @boards)
-      and identical(@fallback_trial.mean_target, old @fallback_trial.mean_target)
-      and every index, trial in old @trials {
-        identical(@trials[index].mean_target, trial.mean_target)
-      }
-  }
-
-  claim if succeeds { @has_switched_if_due(old self, result) }
+  // Handovers
+  claim if succeeds and result is some(handover) { @has_handed_over(old self, handover) }
+  claim if succeeds and result is not none { @has_best_in_charge() }
+  claim if succeeds and result is not none { @has_switched_fairly(old self) }
+  claim if succeeds and result is none { @has_kept_control(old self) }
   claim not @has_switched_to_twin(old self)
 
-  // The applied output is repeated after a handover, or a period with no command from whoever is in
-  // charge, and at no other time.
-  claim if succeeds {
-    is_taking_over = result is not none or (old @driver).own_command() is none
-    not @has_pending_command()
-      and @last_output() == @within_limits(sample.applied)
-      and @is_repeating() == is_taking_over
-  }
-
-  // Taking over from a period with no command starts afresh from the applied output.
-  claim if succeeds and not (old self).has_pending_command() {
-    @integral_term() == reached and @inherited_error() == 0.0
-  }
-
-  // Any other repeated output is put down to the error of the last command that wasn't a repeat.
-  claim if succeeds and result is not none and (old @driver).own_command() is some(command) {
-    was_repeating = (old self).is_repeating()
-    identical(
-      @inherited_error(),
-      if was_repeating { (old self).inherited_error() } else { command.error },
-    )
-  }
-
-  // If the command was applied, neither a handover nor a repeat moves the integral term.
-  claim if succeeds
-      and (result is not none or (old self).is_repeating())
-      and (old @driver).own_command() is some(command)
-      and command.asked.output == reached {
-    identical(@integral_term(), (old self).integral_term())
-  }
-
-  // A handover between samples inherits the same, whether it came before this one or comes after.
-  claim if succeeds and (old @driver).pending?.asked is some(asked) {
-    identical(@driver.last_applied.error, asked.error)
-      and if asked.output == reached {
-        identical(@driver.last_applied.integral_term, asked.integral_term)
-      }
-  }
-
-  claim if succeeds and @is_repeating() { @repeats_last_output() }
-
-  // When the repeat ends, the carryover is what neither of the controller's terms explains.
-  claim if succeeds
-      and result is none
-      and (old self).is_repeating()
-      and (old @driver).own_command() is some(command) {
-    inherited = Carryover {
-      output: reached - @integral_term(),
-      error: (old self).inherited_error(),
-    }
-
-    output = inherited.at(command.error) - @gains().proportional * command.error
-    identical(@driver.carryover, Carryover { output, error: command.error })
-  }
-
-  // From then on, no reading has any effect on the carryover. It only fades, at a fixed rate.
-  claim if succeeds and not @is_repeating() and not (old self).is_repeating() {
-    share = @gains().proportional / (@gains().proportional + @integral_gain_per_sample())
-    faded = (old @driver).carryover.output * share
-    left = @driver.carryover.output
-    identical(@inherited_error(), (old self).inherited_error())
-      and (identical(left, faded) or (left == 0.0 and faded.abs() < 1e-307))
-  }
+  // The output
+  claim if succeeds { @has_ended_period(old self, sample.applied, result) }
+  claim if succeeds { @has_explained_output(old self, sample.applied, result) }
+  claim if succeeds { @has_set_up_carryover(old self, sample.applied, result) }
+  claim if succeeds { @has_only_faded_carryover(old self) }
 
   @take_sample(sample) catch error {
     // There's no knowing what became of those commands, so a later sample mustn't answer them.

@@ -28,3 +28,18 @@ spec fn Supervisor.has_other_bands_of(self, earlier: Supervisor, band: Int) -> B
   @boards.size == earlier.boards.size
     and every other, board in earlier.boards { other == band or identical(@boards[other], board) }
 }
+
+// Whether a load that clears the deadband has moved to the band that holds it, and begun settling
+// again. Any other load, or a broken or missing one, stays in its band and counts toward settling.
+spec fn Supervisor.has_followed_load(self, earlier: Supervisor, reported: F64?) -> Bool {
+  if reported is some(load) and load.abs() <= 1e100 and earlier.leaves_band(load) {
+    return @band() != earlier.band() and @band_holds(load) and @visit.age == 0s
+  }
+
+  @band() == earlier.band()
+    and if earlier.visit.age is some(age) {
+      @visit.age == age + @period
+    } else {
+      @visit.age is none
+    }
+}

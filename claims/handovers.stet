@@ -1,43 +1,45 @@
 // What the claims say about who is in charge.
 part of supervisor
 
-// Whether control has passed to the right successor, as reported, and a new stay has begun. It's
-// the same for a handover at a sample and for one between samples.
-spec fn Supervisor.has_handed_over(self, before: Controller, reported: Handover) -> Bool {
-  is_reported = reported.from == before
-    and reported.to == @in_charge()
-    and reported.to != before
-    and (reported.reason == :ruled_out) == @is_out(before)
+// A handover at a sample and one between samples both have to meet the first two of these.
 
-  // The earliest of the best takes over, and the fallback only if no candidate remains.
-  chooses_best = every other, is_out in @ruled_out() {
+// Whether a change of control was reported, with its true reason, and has begun a new stay.
+spec fn Supervisor.has_handed_over(self, earlier: Supervisor, reported: Handover) -> Bool {
+  reported.from == earlier.in_charge()
+    and reported.to == @in_charge()
+    and reported.to != reported.from
+    and (reported.reason == :ruled_out) == @is_out(reported.from)
+    and @stay() == 0s
+}
+
+// Whether the best remaining candidate is in charge, the earliest if they tie, and the fallback
+// only if none remain.
+spec fn Supervisor.has_best_in_charge(self) -> Bool {
+  every other, is_out in @ruled_out() {
     is_out
       or (@in_charge() is :candidate(winner)
         and @score_of(@in_charge()) <= @score_of(:candidate(other))
         and if other < winner { @score_of(@in_charge()) < @score_of(:candidate(other)) })
   }
-
-  is_reported and chooses_best and @stay() == 0s
 }
 
-// Whether a sample has moved control just when it should.
-spec fn Supervisor.has_switched_if_due(self, earlier: Supervisor, reported: Handover?) -> Bool {
+// Whether a sample has moved control for a good reason. A voluntary switch needs both the stay and
+// the margin.
+spec fn Supervisor.has_switched_fairly(self, earlier: Supervisor) -> Bool {
   before = earlier.in_charge()
-  stayed = earlier.stay() + earlier.period
-  has_had_stay = stayed >= earlier.selector.rules.minimum_stay
+  has_had_stay = earlier.stay() + @period >= @selector.rules.minimum_stay
+  @is_out(before) or (has_had_stay and @clearly_beats(@in_charge(), before))
+}
 
-  // A voluntary switch needs both the stay and the margin.
-  if reported is some(handover) {
-    return @has_handed_over(before, handover)
-      and (@is_out(before) or (has_had_stay and @clearly_beats(@in_charge(), before)))
-  }
-
-  // A switch that's due isn't put off.
-  has_no_rival = every index, is_out in @ruled_out() {
-    is_out or not @clearly_beats(:candidate(index), before)
-  }
-
-  @in_charge() == before and @stay() == stayed and if has_had_stay { has_no_rival }
+// Whether a sample has left control where it was, without putting off a switch that's due.
+spec fn Supervisor.has_kept_control(self, earlier: Supervisor) -> Bool {
+  @in_charge() == earlier.in_charge()
+    and @stay() == earlier.stay() + @period
+    and if @stay() >= @selector.rules.minimum_stay {
+      every index, is_out in @ruled_out() {
+        is_out or not @clearly_beats(:candidate(index), @in_charge())
+      }
+    }
 }
 
 // Whether a candidate with the fallback's own gains has taken over from the fallback.
@@ -68,7 +70,8 @@ spec fn Supervisor.has_replaced(
 
   reported is some(handover)
     and handover.reason == :ruled_out
-    and @has_handed_over(earlier.in_charge(), handover)
+    and @has_handed_over(earlier, handover)
+    and @has_best_in_charge()
     and @repeats_last_output()
     and keeps_command
 }

@@ -30,6 +30,35 @@ internal spec fn Supervisor.paused_at(self) -> Side? {
   if @spell.age >= @averaging_time - @spell.age { @spell.side } else { none }
 }
 
+// Whether a sample at the same limit has lengthened the spell by a period, and any other has
+// started afresh.
+spec fn Supervisor.has_timed_spell(self, earlier: Supervisor, applied: F64) -> Bool {
+  side = @side_reached_by(applied)
+  goes_on = side is not none and side == earlier.spell.side
+  @spell == Spell { side, age: if goes_on { earlier.spell.age + @period } else { 0s } }
+}
+
+// Whether every mean and every score is as it was, and so is who is ruled out.
+spec fn Supervisor.has_scores_of(self, earlier: Supervisor) -> Bool {
+  require @candidates.size == earlier.candidates.size
+
+  identical(@boards, earlier.boards)
+    and identical(@fallback_trial.mean_target, earlier.fallback_trial.mean_target)
+    and every index, trial in earlier.trials {
+      identical(@trials[index].mean_target, trial.mean_target)
+    }
+}
+
+// Whether a sample has ruled candidates out for a score over the limit, and for nothing else.
+spec fn Supervisor.has_ruled_out_by_score(self, earlier: Supervisor) -> Bool {
+  require @boards.size == earlier.boards.size, @candidates.size == earlier.candidates.size
+
+  limit = @selector.rules.score_limit
+  every index, was_out in earlier.boards[@band()].is_out {
+    @ruled_out()[index] == (was_out or @score_of(:candidate(index)) > limit)
+  }
+}
+
 // Whether everyone who is ruled out in a band was already out there.
 internal spec fn Supervisor.has_nobody_out_since(self, earlier: Supervisor) -> Bool {
   @boards.size == earlier.boards.size

@@ -4,6 +4,8 @@ import ./pi { Gains, Pi }
 
 // Fails for the first controller that's at fault, beginning with the fallback.
 pub fn check_bank(candidates: [Gains], fallback: Gains, period: Duration) fails SetupError {
+  claim succeeds == is_valid_bank(candidates, fallback, period)
+
   if not Pi(fallback, period, 0.0).is_reversible() { fail :bad_gains(:fallback) }
   for index, gains in candidates {
     if not Pi(gains, period, 0.0).is_reversible() { fail :bad_gains(:candidate(index)) }
@@ -14,8 +16,15 @@ pub fn check_bank(candidates: [Gains], fallback: Gains, period: Duration) fails 
   }
 }
 
+// Whether every controller is usable, and they all act in the same direction.
+pub spec fn is_valid_bank(candidates: [Gains], fallback: Gains, period: Duration) -> Bool {
+  are_usable(fallback, period) and every gains in candidates {
+    are_usable(gains, period) and (gains.integral > 0.0) == (fallback.integral > 0.0)
+  }
+}
+
 // Whether they're finite and of one sign, with integral action at this period.
-pub spec fn are_usable(gains: Gains, period: Duration) -> Bool {
+spec fn are_usable(gains: Gains, period: Duration) -> Bool {
   per_sample = gains.integral * period.float_seconds()
   (gains.proportional + per_sample).is_finite()
     and if per_sample > 0.0 {

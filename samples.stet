@@ -49,3 +49,10 @@ pub fn checked_start(reported: Sample, settings: Settings) -> Sample fails Setup
 
 // A number that isn't finite is out of bounds too.
 fn is_in_bounds(reading: F64) -> Bool { reading.abs() <= largest_reading }
+
+pub spec fn is_valid_start(start: Sample, settings: Settings) -> Bool {
+  start.applied.abs() <= 1e100
+    and start.measurement.abs() <= 1e100
+    and settings.sensor_range.low <= start.measurement <= settings.sensor_range.high
+    and if start.load is some(load) { load.abs() <= 1e100 } else { settings.boundaries.is_empty() }
+}

@@ -10,12 +10,12 @@ pub module
 must not panic
 
 // These define the terms that the claims use. None of their code runs.
-part claims/bands, claims/handovers, claims/output, claims/scores
+part claims/bands, claims/handovers, claims/output, claims/scores, claims/setup
 
 import ./bands { Bands, Visit }
 import ./driving { Carryover, Command, Driver }
 import ./errors
-import ./gain_checks { are_usable, check_bank }
+import ./gain_checks
 import ./limits
 import ./pi
 import ./samples
@@ -167,69 +167,17 @@ pub fn Supervisor.new(
   // Every valid setup is accepted, and no other.
   claim succeeds
     == (tuning.are_valid(settings)
-      and start.applied.abs() <= 1e100
-      and start.measurement.abs() <= 1e100
-      and (if start.load is some(load) {
-        load.abs() <= 1e100
-      } else {
-        settings.boundaries.is_empty()
-      })
-      and settings.sensor_range.low <= start.measurement <= settings.sensor_range.high
-      and are_usable(fallback, settings.period)
-      and every gains in candidates {
-        are_usable(gains, settings.period) and (gains.integral > 0.0) == (fallback.integral > 0.0)
-      })
+      and gain_checks.is_valid_bank(candidates, fallback, settings.period)
+      and samples.is_valid_start(start, settings))
 
+  claim if succeeds { result.is_set_up_with(candidates, fallback, settings) }
   claim if succeeds {
-    result.in_charge() == if candidates.is_empty() { Controller.fallback } else { :candidate(0) }
-      and not result.ruled_out().has(true)
-  }
-
-  claim if succeeds {
-    result.selector.rules.minimum_stay == settings.minimum_stay
-      and result.selector.rules.margin == settings.margin
-      and result.selector.rules.score_limit == settings.score_limit
-      and result.yardstick.limits == settings.output_limits
-      and result.sensor_range == settings.sensor_range
-      and result.period == settings.period
-      and result.averaging_time == settings.averaging_time
-      and result.stay() == 0s
-      and result.spell == Spell { side: none, age: 0s }
-  }
-
-  // The start's load picks the first band, which isn't a change.
-  claim if succeeds {
-    identical(result.bands.boundaries, settings.boundaries)
-      and result.bands.deadband == settings.deadband
-      and result.bands.settling_time == (settings.settling_time else settings.averaging_time)
-      and result.band_count() == settings.boundaries.size + 1
-      and result.visit.age is none
-      and if start.load is some(load) { result.band_holds(load) }
-  }
-
-  // Every band begins with scores of zero, and nobody ruled out.
-  claim if succeeds {
-    every board in result.boards {
-      board.fallback_card.score == 0.0
-        and not board.is_out.has(true)
-        and every card in board.cards { card.score == 0.0 }
-    }
-  }
-
-  // It keeps the gains that it was given, and its first command carries on from the start's output.
-  claim if succeeds {
-    identical(result.candidates, candidates)
-      and identical(result.fallback, fallback)
-      and result.integral_term() == result.within_limits(start.applied)
-      and result.inherited_error() == 0.0
-      and not result.is_repeating()
-      and not result.has_pending_command()
-      and result.last_output() == result.within_limits(start.applied)
+    result.has_learned_nothing() and result.carries_on_from(start)
   }
 
   if tuning.first_invalid(settings) is some(setting) { fail :bad_setting(setting) }
   period = settings.period
-  check_bank(candidates, fallback, period)
+  gain_checks.check_bank(candidates, fallback, period)
   first = samples.checked_start(start, settings)
 
   bands = Bands {

@@ -1,7 +1,8 @@
+import ./tests/helpers { no_limits }
+
 const gains = Gains { proportional: 1.0, integral: 1.0 }
 const rest = Sample { applied: 10.0, measurement: 50.0 }
 const percent = Limits { low: 0.0, high: 100.0 }
-const no_limits = Limits { low: -F64.infinity(), high: F64.infinity() }
 const plain = Yardstick { newest_weight: 0.25, retention: 0.0, tolerance: 4.0, limits: no_limits }
 
 fn score_of(samples: [Sample], yardstick: Yardstick = plain, start: Sample = rest) -> F64? {

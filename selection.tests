@@ -1,12 +1,6 @@
+import ./tests/helpers { outperformed, ruled_out }
+
 const rules = Rules { minimum_stay: 10s, margin: 0.25, score_limit: 2.0 }
-
-fn outperformed(from: Controller, to: Size) -> Handover {
-  Handover { from, to: :candidate(to), reason: :outperformed }
-}
-
-fn ruled_out(from: Size, to: Controller) -> Handover {
-  Handover { from: :candidate(from), to, reason: :ruled_out }
-}
 
 test "a better candidate waits for the whole stay, which then starts again" {
   var selector = Selector(2, rules), is_out = List.filled(2, false)

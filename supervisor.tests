@@ -1,3 +1,5 @@
+import ./tests/helpers { control, ruled_out }
+
 const gentle = Gains { proportional: 1.0, integral: 0.25 }
 const brisk = Gains { proportional: 4.0, integral: 1.0 }
 const rest = Sample { applied: 10.0, measurement: 50.0 }
@@ -19,13 +21,6 @@ fn new_bank(settings: Settings = usual) -> Supervisor {
   Supervisor([gentle, brisk], gentle, settings, rest)
 }
 
-// Runs one period with a target of 50, and returns the output that was applied.
-fn control(edit bank: Supervisor, measurement: F64) -> F64 {
-  applied = bank.command(50.0, measurement)
-  _ = bank.observe(Sample { applied, measurement })
-  applied
-}
-
 fn cooling(gains: Gains) -> Gains {
   Gains { proportional: -gains.proportional, integral: -gains.integral }
 }
@@ -39,8 +34,7 @@ test "the first candidate keeps a quiet process" {
 
 test "a poor candidate is ruled out and replaced" {
   var bank = new_bank()
-  expect bank.observe(upset)
-    == Handover { from: :candidate(0), to: :candidate(1), reason: :ruled_out }
+  expect bank.observe(upset) == ruled_out(0, :candidate(1))
   expect bank.ruled_out() == [true, false] and bank.stay() == 0s
   expect bank.fallback_score() == bank.scores()[0]
 }
@@ -68,17 +62,17 @@ test "a handover keeps the applied output, and then uses the new gains" {
 test "the integral gain is per second, from the start and after a handover" {
   (period, seconds) = each((250ms, 0.25), (2s, 2.0))
   var bank = Supervisor([gentle], brisk, Settings { ..usual, period, score_limit: 0.5 }, rest)
-  first = control(edit bank, 42.0)
+  first = control(edit bank, 50.0, 42.0)
   expect first == 18.0 + 2.0 * seconds and bank.in_charge() == :fallback
-  expect control(edit bank, 42.0) == first
-  expect control(edit bank, 42.0) == first + 8.0 * seconds
+  expect control(edit bank, 50.0, 42.0) == first
+  expect control(edit bank, 50.0, 42.0) == first + 8.0 * seconds
 }
 
 test "a cooler's handover has no bump, at the first command or the second" {
   var bank = Supervisor([cooling(gentle)], cooling(brisk), usual, rest)
-  expect control(edit bank, 58.0) == 20.0 and bank.in_charge() == :fallback
-  expect control(edit bank, 58.0) == 20.0
-  expect control(edit bank, 58.0) == 28.0
+  expect control(edit bank, 50.0, 58.0) == 20.0 and bank.in_charge() == :fallback
+  expect control(edit bank, 50.0, 58.0) == 20.0
+  expect control(edit bank, 50.0, 58.0) == 28.0
 }
 
 test "a command stays within the output limits" {
@@ -91,22 +85,22 @@ test "a sensor fault that lasts through a handover doesn't wind the new controll
   (fault, measurement, sluggish, next) =
     each((65535.0, 54.0, "8.1995", 5.0), (-65535.0, 46.0, "11.8044", 15.0))
   var bank = new_bank()
-  for _ in 0..2 { _ = control(edit bank, fault) }
+  for _ in 0..2 { _ = control(edit bank, 50.0, fault) }
   expect bank.in_charge() == :fallback
-  expect control(edit bank, 50.0) == rest.applied
+  expect control(edit bank, 50.0, 50.0) == rest.applied
 
   // The fault set the carryover up, so the response is sluggish until that has faded.
   expect bank.command(50.0, measurement).to_fixed(4) == sluggish
-  for _ in 0..200 { expect control(edit bank, 50.0) == rest.applied }
-  expect control(edit bank, measurement) == next
+  for _ in 0..200 { expect control(edit bank, 50.0, 50.0) == rest.applied }
+  expect control(edit bank, 50.0, measurement) == next
 }
 
 test "a wild report of the applied output doesn't wind the controller up" {
   var bank = Supervisor([], gentle, usual, rest)
   _ = bank.command(50.0, 54.0)
   _ = bank.observe(Sample { applied: 65535.0, measurement: 54.0 })
-  expect control(edit bank, 54.0) == 23.0
-  expect control(edit bank, 54.0) == 22.0
+  expect control(edit bank, 50.0, 54.0) == 23.0
+  expect control(edit bank, 50.0, 54.0) == 22.0
 }
 
 test "a refused command changes nothing" {
@@ -188,10 +182,10 @@ test "a reset leaves the fallback its means, and any score that's under the limi
 test "a reset leaves the fallback's output alone, during the handover and after it" {
   reset_at = each(0..3)
   var bank = Supervisor([gentle], brisk, usual, rest)
-  expect control(edit bank, 42.0) == 20.0 and bank.in_charge() == :fallback
+  expect control(edit bank, 50.0, 42.0) == 20.0 and bank.in_charge() == :fallback
   for at, expected in [20.0, 28.0, 36.0] {
     if at == reset_at { bank.reset(0) }
-    expect control(edit bank, 42.0) == expected
+    expect control(edit bank, 50.0, 42.0) == expected
   }
 }
 

@@ -1,6 +1,7 @@
 // Moves between bands, and checks what each one keeps.
 import supervisor { Handover, NoSuchBand, NoSuchCandidate, Sample, Settings, Supervisor }
-import ./rig { Rig, banded, candidates, cautious, rounded, usual }
+import ./helpers { outperformed, rounded, ruled_out }
+import ./rig { Rig, banded, candidates, cautious, usual }
 
 const nobody = [false, false, false]
 const everybody = [true, true, true]
@@ -11,7 +12,7 @@ fn rest_at(load: F64) -> Sample { Sample { applied: 36.0, measurement: 45.0, loa
 fn after_spike(settings: Settings = banded) -> Supervisor {
   var bank = Supervisor(candidates, cautious, settings, rest_at(12.0))
   expect bank.observe(Sample { applied: 0.0, measurement: 850.0, load: 12.0 })
-    == Handover { from: :candidate(0), to: :fallback, reason: :ruled_out }
+    == ruled_out(0, :fallback)
   bank
 }
 
@@ -44,12 +45,10 @@ test "a candidate that's ruled out in the new band loses control at once, with n
   expect bank.observe(Sample { applied: 0.0, measurement: 850.0 })?.to == :fallback
 
   for _ in 0..29 { expect bank.observe(step) is none }
-  expect bank.observe(step)
-    == Handover { from: :fallback, to: :candidate(0), reason: :outperformed }
+  expect bank.observe(step) == outperformed(:fallback, 0)
 
   applied = bank.command(50.0, 45.0)
-  expect bank.observe(Sample { ..rest_at(12.0), applied })
-    == Handover { from: :candidate(0), to: :fallback, reason: :ruled_out }
+  expect bank.observe(Sample { ..rest_at(12.0), applied }) == ruled_out(0, :fallback)
   expect bank.command(90.0, 45.0) == applied
 }
 
@@ -162,8 +161,8 @@ test "a heater whose flow keeps dropping gets the candidate that suits each flow
   expect plant.bank.ruled_out_in(0) == [false, true, true]
   expect plant.bank.ruled_out_in(1) == nobody and plant.bank.ruled_out_in(2) == nobody
 
-  won = Handover { from: :candidate(0), to: :candidate(2), reason: :outperformed }
-  lost = Handover { from: :candidate(2), to: :candidate(0), reason: :ruled_out }
+  won = outperformed(:candidate(0), 2)
+  lost = ruled_out(2, :candidate(0))
   expect plant.handovers == [
     (29, won),
     (1933, Handover { ..lost, reason: :outperformed }),
@@ -181,8 +180,8 @@ test "ruling two out by hand at the low flow saves finding that they oscillate t
   for index in [1, 2] { expect plant.bank.rule_out_in(0, index) is none }
   expect (run_until(edit plant, 14400) / 14400.0).to_fixed(2) == "0.73"
 
-  won = Handover { from: :candidate(0), to: :candidate(2), reason: :outperformed }
-  lost = Handover { from: :candidate(2), to: :candidate(0), reason: :ruled_out }
+  won = outperformed(:candidate(0), 2)
+  lost = ruled_out(2, :candidate(0))
   expect plant.handovers == [
     (29, won),
     (1800, lost),

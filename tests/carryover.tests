@@ -1,6 +1,7 @@
 // Gives bad readings to a controller that has just taken over, far from its target.
-import supervisor { Gains, Limits, Sample, Settings, Supervisor }
-import ./rig { Rig, candidates, cautious, rounded, usual }
+import supervisor { Gains, Sample, Settings, Supervisor }
+import ./helpers { control, no_limits, rounded }
+import ./rig { Rig, brisk, candidates, cautious, usual }
 
 test "a reading that's too hot, just after a handover, doesn't turn the heater up" {
   var plant = Rig(candidates, 6.0)
@@ -14,16 +15,9 @@ test "a reading that's too hot, just after a handover, doesn't turn the heater u
   expect plant.peak.to_fixed(1) == "67.3"
 }
 
-// Runs one period, and returns the output that was applied.
-fn control(edit bank: Supervisor, target: F64, measurement: F64) -> F64 {
-  applied = bank.command(target, measurement)
-  _ = bank.observe(Sample { applied, measurement })
-  applied
-}
-
 fn commands_after_manual_control(readings: [F64]) -> List<F64> {
   cold = Sample { applied: 0.0, measurement: 20.0 }
-  var bank = Supervisor([candidates[2]], cautious, usual, cold)
+  var bank = Supervisor([brisk], cautious, usual, cold)
   _ = bank.observe(cold)
   readings.map(reading => control(edit bank, 50.0, reading))
 }
@@ -52,7 +46,6 @@ fn Takeover.gains_of(self, tuning: Tuning) -> Gains {
 
 // Returns a bank whose repeat is just over. The fallback is in charge, and nobody can replace it.
 fn Takeover.run(self) -> Supervisor {
-  no_limits = Limits { low: -F64.infinity(), high: F64.infinity() }
   output_limits = if @has_limits { usual.output_limits } else { no_limits }
   settings = Settings { ..usual, output_limits, score_limit: F64.infinity() }
   rest = Sample { applied: 50.0, measurement: 0.0 }

@@ -1,6 +1,7 @@
 // Makes calls in any order, at several periods and in both directions, and checks the commands.
 import random
 import supervisor { Controller, Gains, Handover, Limits, Sample, Settings, Supervisor }
+import ./helpers { control }
 
 table Pace | period: Duration | seconds: F64 {
   fast     | 250us            | 0.00025
@@ -248,21 +249,17 @@ test "a cooler is scored and driven exactly as its mirror image is" (
   expect cooler.bank.fallback_score() == heater.bank.fallback_score()
 }
 
-fn control(edit bank: Supervisor, measurement: F64) {
-  _ = bank.observe(Sample { applied: bank.command(0.0, measurement), measurement })
-}
-
 test "after any fault, a steady error takes the output off a limit within a sample" (
   setup: Setup,
   steps: List<Step>,
   faults: List<i32>,
 ) {
   var bank = run(setup, steps).bank
-  for fault in faults { control(edit bank, F64(fault)) }
+  for fault in faults { _ = control(edit bank, 0.0, F64(fault)) }
 
   // The first command may be a repeat, and a handover would start the count again.
   (limit, reading) = each((limits.high, 1.0), (limits.low, -1.0))
   measurement = setup.process.direction * reading
-  for _ in 0..2 { control(edit bank, measurement) }
+  for _ in 0..2 { _ = control(edit bank, 0.0, measurement) }
   if bank.stay() >= setup.pace.period * 2 { expect bank.command(0.0, measurement) != limit }
 }

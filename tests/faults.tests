@@ -1,53 +1,28 @@
 // Gives the supervisor wild readings, and checks what's left of them once the sensor has recovered.
-import supervisor { Gains, Limits, Sample, Settings, Supervisor }
-import ../demo/heater { Heater, steady_power }
+import supervisor { Limits, Sample, Settings, Supervisor }
+import ./helpers { control, no_limits }
+import ./rig { Rig, brisk, cautious, moderate, usual }
 
-const candidates = [
-  Gains { proportional: 1.0, integral: 0.05 },
-  Gains { proportional: 2.5, integral: 0.125 },
-]
-
-const cautious = Gains { proportional: 0.2, integral: 0.01 }
 const target = 45.0
 const rest = Sample { applied: 36.0, measurement: target }
-const no_limits = Limits { low: -F64.infinity(), high: F64.infinity() }
-
-const usual = Settings {
-  period: 1s,
-  output_limits: Limits { low: 0.0, high: 100.0 },
-  averaging_time: 2m,
-  memory: 20m,
-  tolerance: 2.0,
-  minimum_stay: 30s,
-}
-
-// Runs one period, and returns the output that was applied.
-fn control(edit bank: Supervisor, measurement: F64) -> F64 {
-  applied = bank.command(target, measurement)
-  _ = bank.observe(Sample { applied, measurement })
-  applied
-}
 
 // Two seconds at full power warm this water by 13 degrees. That's the fault itself, or the fault
 // and the command that repeats its output. The brisk gains overshoot to 39 in correcting that.
 test "a sensor fault that causes a handover doesn't boil the water, or leave it cold" {
-  flow = 6.0
   (reading, seconds) = (each(-127.0, 0.0, 85.0, 65535.0), each(1, 2))
-  start = Sample { applied: steady_power(target, flow), measurement: target }
-  var bank = Supervisor(candidates, cautious, usual, start), water = Heater(target, flow)
+  var plant = Rig([moderate, brisk], 6.0)
   for second in 0..600 {
-    power = control(edit bank, if second < seconds { reading } else { water.temperature })
-    water.run_for_a_second(power, flow)
-    expect 38.9 < water.temperature < 60.0
-    if second == 0 { expect bank.in_charge() != :candidate(0) }
+    plant.control(target, if second < seconds { reading } else { plant.water.temperature })
+    expect 38.9 < plant.water.temperature < 60.0
+    if second == 0 { expect plant.bank.in_charge() != :candidate(0) }
   }
 }
 
 test "a wild reading on taking over doesn't lock out a bank that has no limits" {
-  var bank = Supervisor([], candidates[1], Settings { ..usual, output_limits: no_limits }, rest)
+  var bank = Supervisor([], brisk, Settings { ..usual, output_limits: no_limits }, rest)
   _ = bank.observe(rest)
-  expect control(edit bank, 1e100) == rest.applied
-  expect control(edit bank, target) == rest.applied
+  expect control(edit bank, target, 1e100) == rest.applied
+  expect control(edit bank, target, target) == rest.applied
 }
 
 test "a wild report of the applied output counts for no more than the limit" {
@@ -57,20 +32,20 @@ test "a wild report of the applied output counts for no more than the limit" {
   _ = wild.observe(Sample { ..rest, applied: report })
   _ = tame.command(target, target)
   _ = tame.observe(Sample { ..rest, applied: limit })
-  expect control(edit wild, target) == control(edit tame, target)
+  expect control(edit wild, target, target) == control(edit tame, target, target)
 }
 
 test "ruling out the one in charge after a wild reading keeps nothing of that reading" {
   (reading, limit) = each((-127.0, 100.0), (850.0, 0.0))
   var bank =
-    Supervisor(candidates, cautious, Settings { ..usual, score_limit: F64.infinity() }, rest)
-  expect control(edit bank, reading) == limit
+    Supervisor([moderate, brisk], cautious, Settings { ..usual, score_limit: F64.infinity() }, rest)
+  expect control(edit bank, target, reading) == limit
   for index in 0..each(1, 2) {
     expect bank.rule_out(index) is not none
-    expect control(edit bank, 44.0) == limit
+    expect control(edit bank, target, 44.0) == limit
   }
 
-  expect control(edit bank, target) == rest.applied
+  expect control(edit bank, target, target) == rest.applied
 }
 
 table Actuator | limits: Limits {
@@ -90,11 +65,11 @@ test "handovers keep no more of any faults than integral action does" (
   events: List<Event>,
 ) {
   settings = Settings { ..usual, output_limits: actuator.limits, minimum_stay: each(0s, 30s) }
-  var bank = Supervisor(candidates, cautious, settings, rest), total_push = 0.0
+  var bank = Supervisor([moderate, brisk], cautious, settings, rest), total_push = 0.0
   if begins_by_hand { _ = bank.observe(rest) }
   for event in events {
     match event {
-      :calm => _ = control(edit bank, target)
+      :calm => _ = control(edit bank, target, target)
       :fault(reading) => total_push += push_from(edit bank, F64(reading))
       :wild(reading) => total_push += push_from(edit bank, reading)
       :reset(index) => bank.reset(index)
@@ -103,12 +78,12 @@ test "handovers keep no more of any faults than integral action does" (
   }
 
   // This gets past any commands that repeat an output.
-  _ = control(edit bank, target)
-  while bank.stay() == 0s { _ = control(edit bank, target) }
+  _ = control(edit bank, target, target)
+  while bank.stay() == 0s { _ = control(edit bank, target, target) }
   expect (bank.command(target, target) - rest.applied).abs() <= total_push / 21.0 * 1.001 + 1e-9
 }
 
 // Returns how far a reading moved the output from rest, or zero if the period was refused.
 fn push_from(edit bank: Supervisor, reading: F64) -> F64 {
-  (control(edit bank, reading) - rest.applied).abs() catch _ { 0.0 }
+  (control(edit bank, target, reading) - rest.applied).abs() catch _ { 0.0 }
 }

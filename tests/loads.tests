@@ -1,6 +1,7 @@
 // Gives the supervisor loads, and checks which band they leave it in.
 import supervisor { Gains, Handover, Limits, ReadingError, Sample, Settings, Supervisor }
-import ./rig { Rig, banded, candidates, cautious, rounded, usual }
+import ./helpers { rounded, ruled_out }
+import ./rig { Rig, banded, candidates, cautious, usual }
 
 fn at(load: F64?) -> Sample { Sample { applied: 60.0, measurement: 45.0, load } }
 
@@ -103,8 +104,7 @@ test "a flow meter that fails just after a handover doesn't freeze the output" {
   plant.run(50.0, seconds: 1200)
 
   expect plant.bank.band() == 2
-  expect plant.handovers
-    == [(613, Handover { from: :candidate(1), to: :candidate(2), reason: :ruled_out })]
+  expect plant.handovers == [(613, ruled_out(1, :candidate(2)))]
   expect rounded([plant.peak, plant.water.temperature, plant.powers[1799]], 2)
     == "63.18 50.00 21.00"
 }

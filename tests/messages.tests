@@ -1,5 +1,5 @@
 // Checks the text of each error, and of the controllers in a handover.
-import supervisor { Gains, Limits, Sample, Settings, Supervisor }
+import supervisor { Gains, Sample, Settings, Supervisor }
 import ./rig { cautious, ranged }
 
 data Setup { candidates: List<Gains>, fallback: Gains, settings: Settings, start: Sample }

@@ -1,6 +1,7 @@
 // Compares the scores with a plain version, which works from the whole history each time.
 import random
 import supervisor { Gains, Limits, Sample, Settings, Supervisor }
+import ./helpers { no_limits }
 
 const settings = Settings {
   period: 500ms,
@@ -12,8 +13,6 @@ const settings = Settings {
 }
 
 const banded = Settings { ..settings, boundaries: [2.0, 5.0], deadband: 1.0, settling_time: 700ms }
-
-const no_limits = Limits { low: -F64.infinity(), high: F64.infinity() }
 
 // What's left of a mean, and of a score, after one of those periods.
 const mean_fade = 0.8

@@ -1,15 +1,15 @@
 // Reports applied outputs that the actuator can't really give.
-import supervisor { Handover, Limits, Sample, Settings, Supervisor }
-import ./rig { Rig, candidates, cautious, rounded, usual }
+import supervisor { Limits, Sample, Settings, Supervisor }
+import ./helpers { rounded, ruled_out }
+import ./rig { Rig, brisk, candidates, cautious, usual }
 
 test "an impossible applied output doesn't hide an oscillation" {
-  var plant = Rig([candidates[2]], 2.0)
+  var plant = Rig([brisk], 2.0)
   expect plant.bank.command(45.0, 45.0) == 6.0
   expect plant.bank.observe(Sample { applied: 65535.0, measurement: 45.0 }) is none
   plant.heat(6.0)
   plant.run(50.0, seconds: 1800)
-  expect plant.handovers
-    == [(37, Handover { from: :candidate(0), to: :fallback, reason: :ruled_out })]
+  expect plant.handovers == [(37, ruled_out(0, :fallback))]
 }
 
 test "it's scored as the limit, in a sample or a start" {

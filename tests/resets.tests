@@ -1,6 +1,7 @@
 // Resets candidates, and checks that they still have to earn control from the fallback.
-import supervisor { Gains, Handover, Sample, Settings }
-import ./rig { Rig, candidates, cautious, usual }
+import supervisor { Gains, Sample, Settings }
+import ./helpers { outperformed }
+import ./rig { Rig, brisk, candidates, cautious, usual }
 
 // The target begins at 45, and alternates with the other one every 300 seconds.
 fn run_until(edit plant: Rig, end: Int, other_target: F64) {
@@ -34,8 +35,7 @@ test "a better candidate earns control after a reset, in time" {
   var plant = after_spike(candidates, other_target: 50.0)
   for index in 0..3 { plant.bank.reset(index) }
   run_until(edit plant, 2400, other_target: 50.0)
-  expect plant.handovers[0]
-    == (2138, Handover { from: :fallback, to: :candidate(0), reason: :outperformed })
+  expect plant.handovers[0] == (2138, outperformed(:fallback, 0))
 }
 
 type Position = Int where 0 <= it < 3
@@ -52,7 +52,7 @@ test "the fallback never loses to its own gains, whatever is reset and whenever"
     margin: 0.0,
   }
 
-  var plant = Rig([cautious, candidates[2], cautious], 12.0, settings)
+  var plant = Rig([cautious, brisk, cautious], 12.0, settings)
   plant.control(45.0, 850.0)
   expect plant.bank.in_charge() == :fallback
   for call in calls {

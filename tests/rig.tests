@@ -20,18 +20,15 @@ pub const usual = Settings {
 pub const banded = Settings { ..usual, boundaries: [4.0, 8.0], deadband: 0.25 }
 pub const ranged = Settings { ..usual, sensor_range: Limits { low: 0.0, high: 120.0 } }
 
-pub fn rounded(scores: [F64], places: Int) -> Text {
-  scores.map(score => score.to_fixed(places)).join(" ")
-}
-
 pub data Rig {
   bank: Supervisor,
   water: Heater,
   flow: F64,
   measures_flow: Bool,
-  peak: F64,                // The hottest that the water has been.
-  stuck_load: F64? = none,  // What the flow meter reads, if it has failed.
-  powers: List<F64> = [],   // What the heater got in each second.
+  peak: F64,                   // The hottest that the water has been.
+  stuck_load: F64? = none,     // What the flow meter reads, if it has failed.
+  powers: List<F64> = [],      // What the heater got in each second.
+  samples: List<Sample> = [],  // What `control` has reported.
   second: Int = 0,
   handovers: List<(Int, Handover)> = [],  // Each one has the second at which it happened.
 }
@@ -58,10 +55,9 @@ pub fn Rig.run(edit self, target: F64, seconds: Int) {
 pub fn Rig.control(edit self, target: F64, measurement: F64) {
   applied = @bank.command(target, measurement)
   load: F64? = if @measures_flow { @stuck_load else @flow } else { none }
-  if @bank.observe(Sample { applied, measurement, load }) is some(handover) {
-    @handovers.push((@second, handover))
-  }
-
+  sample = Sample { applied, measurement, load }
+  if @bank.observe(sample) is some(handover) { @handovers.push((@second, handover)) }
+  @samples.push(sample)
   @heat(applied)
 }
 

@@ -1,8 +1,7 @@
 // Rules candidates out by hand.
-import supervisor {
-  Controller, Handover, NoSuchBand, NoSuchCandidate, Sample, Settings, Supervisor,
-}
-import ./rig { banded, candidates, cautious, rounded }
+import supervisor { NoSuchBand, NoSuchCandidate, Sample, Settings, Supervisor }
+import ./helpers { outperformed, rounded, ruled_out }
+import ./rig { banded, candidates, cautious }
 
 const nobody = [false, false, false]
 const step = Sample { applied: 70.0, measurement: 45.0, load: 12.0 }
@@ -18,14 +17,6 @@ fn expect_no_handover(edit bank: Supervisor, steps: Int) {
   for _ in 0..steps { expect bank.observe(step) is none }
 }
 
-fn outperformed(from: Size, to: Size) -> Handover {
-  Handover { from: :candidate(from), to: :candidate(to), reason: :outperformed }
-}
-
-fn ruled_out(from: Size, to: Controller) -> Handover {
-  Handover { from: :candidate(from), to, reason: :ruled_out }
-}
-
 test "a candidate is still scored, but stays out until it's reset, even with the limit off" {
   var bank = after_steps(10, Settings { ..banded, score_limit: each(1.5, F64.infinity()) })
   expect bank.rule_out(2) is none
@@ -33,7 +24,7 @@ test "a candidate is still scored, but stays out until it's reset, even with the
   expect rounded(bank.scores(), 4) == "0.9846 0.7535 0.4040"
 
   expect_no_handover(edit bank, 19)
-  expect bank.observe(step) == outperformed(0, 1)
+  expect bank.observe(step) == outperformed(:candidate(0), 1)
   expect_no_handover(edit bank, 30)
   expect rounded(bank.scores(), 4) == "1.0731 0.8197 0.4496"
   expect bank.ruled_out() == [false, false, true]
@@ -41,7 +32,7 @@ test "a candidate is still scored, but stays out until it's reset, even with the
   before = (bank.scores(), bank.fallback_score())
   bank.reset(2)
   expect (bank.scores(), bank.fallback_score()) == before
-  expect bank.observe(step) == outperformed(1, 2)
+  expect bank.observe(step) == outperformed(:candidate(1), 2)
 }
 
 test "the fallback takes over if the only others were ruled out by hand" {
@@ -58,7 +49,7 @@ test "a candidate can be ruled out of a band that hasn't been visited" {
   expect bank.ruled_out_in(0) == [false, false, true]
   expect bank.ruled_out_in(1) == nobody and bank.ruled_out_in(2) == nobody
   expect_no_handover(edit bank, 29)
-  expect bank.observe(step) == outperformed(0, 2)
+  expect bank.observe(step) == outperformed(:candidate(0), 2)
   expect bank.observe(Sample { ..step, load: 2.0 }) == ruled_out(2, :candidate(0))
 }
 
@@ -100,7 +91,7 @@ test "before any sample, the next in line repeats the start's output, and has a 
   expect bank.rule_out(0) == ruled_out(0, :candidate(1))
   expect bank.command(90.0, 45.0) == 60.0
   expect_no_handover(edit bank, 29)
-  expect bank.observe(step) == outperformed(1, 2)
+  expect bank.observe(step) == outperformed(:candidate(1), 2)
 }
 
 test "ruled out of another band, the one in charge keeps control until the load gets there" {
@@ -125,7 +116,7 @@ test "ruling out a bystander leaves a switch that's due for the next sample" {
   expect_no_handover(edit bank, 60)
   for index in [1, 2] { bank.reset(index) }
   expect bank.rule_out(2) is none
-  expect bank.observe(step) == outperformed(0, 1)
+  expect bank.observe(step) == outperformed(:candidate(0), 1)
 }
 
 // Candidate 0 has had an error of 4 for ten periods. This also returns its last output.

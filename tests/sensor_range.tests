@@ -1,15 +1,15 @@
 // Gives the supervisor readings that its sensor can't really give.
-import supervisor { Handover, Limits, Sample, Settings, Supervisor }
-import ./rig { Rig, candidates, cautious, ranged, usual }
+import supervisor { Limits, Sample, Settings, Supervisor }
+import ./helpers { ruled_out }
+import ./rig { Rig, brisk, candidates, cautious, ranged, usual }
 
 test "an impossible reading under manual control only shields a candidate if there's no range" {
   (settings, second) = each((ranged, 35), (usual, 1641))
-  var plant = Rig([candidates[2]], 2.0, settings)
+  var plant = Rig([brisk], 2.0, settings)
   _ = plant.bank.observe(Sample { applied: 6.0, measurement: 65535.0 }) catch _ { none }
   plant.heat(6.0)
   plant.run(50.0, seconds: 1800)
-  expect plant.handovers
-    == [(second, Handover { from: :candidate(0), to: :fallback, reason: :ruled_out })]
+  expect plant.handovers == [(second, ruled_out(0, :fallback))]
 }
 
 test "an impossible reading under automatic control rules nobody out" {
@@ -58,7 +58,7 @@ test "a start outside the range is a bad start" {
 
 test "after a fault that began between a command and its sample, it carries on from my output" {
   (safe_output, next) = each((some(0.0), 0.0), (some(36.0), 36.0), (none, 100.0))
-  var bank = Rig([candidates[2]], 12.0, ranged).bank
+  var bank = Rig([brisk], 12.0, ranged).bank
   expect bank.command(45.0, 45.0) == 36.0
   expect bank.observe(Sample { applied: 36.0, measurement: 850.0 }) fails :out_of_range
   expect bank.command(45.0, 850.0) fails :out_of_range

@@ -1,19 +1,12 @@
 // Changes band, and checks which samples are paused while the process settles.
 import supervisor { Handover, Sample, Settings, Supervisor }
-import ./rig { banded, candidates, cautious, rounded }
+import ./helpers { is_scored, outperformed, rounded }
+import ./rig { banded, candidates, cautious }
 
 fn at(load: F64?, applied: F64 = 70.0) -> Sample { Sample { applied, measurement: 45.0, load } }
 
 fn new_bank(settings: Settings = banded) -> Supervisor {
   Supervisor(candidates, cautious, settings, at(12.0, applied: 60.0))
-}
-
-// Gives the bank a sample, and returns whether that moved the fallback's score in the sample's
-// band.
-fn is_scored(edit bank: Supervisor, sample: Sample) -> Bool {
-  before = copy bank
-  _ = bank.observe(sample)
-  bank.fallback_score() != before.fallback_score_in(bank.band())
 }
 
 test "the settling time has to be zero or more" {
@@ -82,8 +75,7 @@ test "a band's scores don't fade while it's left, and decide who is in charge on
   expect bank.observe(at(6.0)) is none
   expect bank.scores()[0].to_fixed(4) == "0.0022"
 
-  expect bank.observe(at(12.0))
-    == Handover { from: :candidate(0), to: :candidate(2), reason: :outperformed }
+  expect bank.observe(at(12.0)) == outperformed(:candidate(0), 2)
   expect bank.scores() == left
 }
 

@@ -1,5 +1,6 @@
 // Keeps the output at a limit, for long enough to pause the scoring.
-import supervisor { Gains, Handover, Sample, Settings, Supervisor }
+import supervisor { Gains, Sample, Settings, Supervisor }
+import ./helpers { is_scored, outperformed }
 import ./rig { Rig, candidates, cautious, usual }
 
 test "a target just out of reach rules nobody out" {
@@ -7,8 +8,7 @@ test "a target just out of reach rules nobody out" {
   plant.run(66.0, seconds: 600)
   plant.run(45.0, seconds: 900)
   expect plant.bank.ruled_out() == [false, false, false]
-  expect plant.handovers
-    == [(29, Handover { from: :candidate(0), to: :candidate(2), reason: :outperformed })]
+  expect plant.handovers == [(29, outperformed(:candidate(0), 2))]
 }
 
 test "scores stand still after half the averaging time at a limit, until the output leaves it" {
@@ -30,12 +30,7 @@ test "scores stand still after half the averaging time at a limit, until the out
   expect bank.scores()[0].to_fixed(4) == "1.2754"
 }
 
-// Gives the bank a sample, and returns whether that moved the fallback's score.
-fn is_scored(edit bank: Supervisor, applied: F64) -> Bool {
-  before = bank.fallback_score()
-  _ = bank.observe(Sample { applied, measurement: 40.0 })
-  bank.fallback_score() != before
-}
+fn applying(applied: F64) -> Sample { Sample { applied, measurement: 40.0 } }
 
 fn at_full_power(averaging_time: Duration) -> Supervisor {
   start = Sample { applied: 100.0, measurement: 45.0 }
@@ -46,20 +41,22 @@ test "a spell's first sample is scored, and so is any other before half the aver
   (averaging_time, count) = each((1us, 1), (2s, 1), (2s + 1us, 2), (4s, 2), (5s, 3))
   applied = each(-1.0, 0.0, 100.0, 101.0)
   var bank = at_full_power(averaging_time)
-  for earlier in 0..5 { expect is_scored(edit bank, applied) == (earlier < count) }
+  for earlier in 0..5 {
+    expect is_scored(edit bank, applying(applied)) == (earlier < count)
+  }
 }
 
 test "an output between the limits, or at the other one, starts the count again" {
   var bank = at_full_power(4s)
   outputs = [100.0, 101.0, 100.0, each(99.9, 0.0), 100.0, 100.0, 100.0]
-  expect outputs.map(applied => is_scored(edit bank, applied))
+  expect outputs.map(applied => is_scored(edit bank, applying(applied)))
     == [true, true, false, true, true, true, false]
 }
 
 test "commands, refused calls and resets neither lengthen a spell nor end it" {
   var bank = at_full_power(6s)
   for earlier in 0..5 {
-    expect is_scored(edit bank, 100.0) == (earlier < 3)
+    expect is_scored(edit bank, applying(100.0)) == (earlier < 3)
     expect bank.ruled_out()[0] == (earlier == 2)
     bank.reset(0)
     _ = bank.command(45.0, 45.0)
@@ -75,8 +72,7 @@ test "a switch that falls due during a pause happens" {
   full = Sample { applied: 100.0, measurement: plant.water.temperature }
   for _ in 30..599 { expect plant.bank.observe(full) is none }
   paused = plant.bank.scores()
-  expect plant.bank.observe(full)
-    == Handover { from: :candidate(0), to: :candidate(2), reason: :outperformed }
+  expect plant.bank.observe(full) == outperformed(:candidate(0), 2)
   expect plant.bank.scores() == paused
 }
 

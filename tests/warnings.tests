@@ -1,15 +1,9 @@
 // Pins the answers that can surprise a user, and that README.md has to warn of.
-import supervisor { Controller, Gains, Handover, Sample, Settings, Supervisor }
-import ./rig { Rig, banded, brisk, candidates, cautious, ranged, rounded, usual }
+import supervisor { Controller, Gains, Sample, Settings, Supervisor }
+import ./helpers { control, rounded, ruled_out }
+import ./rig { Rig, banded, brisk, candidates, cautious, ranged, usual }
 
 const rest = Sample { applied: 36.0, measurement: 45.0 }
-
-// Runs one period, and returns the output that was applied.
-fn control(edit bank: Supervisor, target: F64, measurement: F64) -> F64 {
-  applied = bank.command(target, measurement)
-  _ = bank.observe(Sample { applied, measurement })
-  applied
-}
 
 test "trying a refused sample again counts as manual control" {
   (is_refused, commands) = each((true, "49.125 49.750 49.643"), (false, "49.750 50.375 43.125"))
@@ -105,7 +99,6 @@ fn after_target_dips(settings: Settings) -> Rig {
 }
 
 test "a target that moves during settling can rule out a good candidate" {
-  expect after_target_dips(banded).handovers
-    == [(724, Handover { from: :candidate(0), to: :fallback, reason: :ruled_out })]
+  expect after_target_dips(banded).handovers == [(724, ruled_out(0, :fallback))]
   expect after_target_dips(Settings { ..banded, settling_time: 0s }).handovers == []
 }

@@ -1,6 +1,7 @@
 // Checks how much of a wild reading stays in the integral term, with and without a sensor's range.
 import supervisor { Gains, Limits, Sample, Settings, Supervisor }
-import ./rig { Rig, cautious, ranged, rounded, usual }
+import ./helpers { rounded }
+import ./rig { Rig, cautious, ranged, usual }
 
 const integral_only = Gains { proportional: 0.0, integral: 0.01 }
 const rest = Sample { applied: 18.0, measurement: 45.0 }

@@ -1,25 +1,5 @@
 import ./tests/helpers { control, ruled_out }
-
-const gentle = Gains { proportional: 1.0, integral: 0.25 }
-const brisk = Gains { proportional: 4.0, integral: 1.0 }
-const rest = Sample { applied: 10.0, measurement: 50.0 }
-
-const usual = Settings {
-  period: 1s,
-  output_limits: Limits { low: 0.0, high: 100.0 },
-  averaging_time: 10s,
-  memory: 100s,
-  tolerance: 1.0,
-  minimum_stay: 3s,
-  score_limit: 2.0,
-}
-
-// To the gentle controller this is an error of 8 from a target that didn't move.
-const upset = Sample { applied: 20.0, measurement: 42.0 }
-
-fn new_bank(settings: Settings = usual) -> Supervisor {
-  Supervisor([gentle, brisk], gentle, settings, rest)
-}
+import ./tests/small_bank { firm, new_bank, quick, soft, steady, upset }
 
 fn cooling(gains: Gains) -> Gains {
   Gains { proportional: -gains.proportional, integral: -gains.integral }
@@ -27,7 +7,7 @@ fn cooling(gains: Gains) -> Gains {
 
 test "the first candidate keeps a quiet process" {
   var bank = new_bank()
-  for _ in 0..10 { expect bank.observe(rest) is none }
+  for _ in 0..10 { expect bank.observe(steady) is none }
   expect bank.in_charge() == :candidate(0) and bank.stay() == 10s
   expect bank.scores() == [0.0, 0.0] and bank.ruled_out() == [false, false]
 }
@@ -40,20 +20,20 @@ test "a poor candidate is ruled out and replaced" {
 }
 
 test "the first command is the first candidate's, or with none, the fallback's" {
-  var bank = new_bank(), empty = Supervisor([], brisk, usual, rest)
+  var bank = new_bank(), empty = Supervisor([], firm, quick, steady)
   expect bank.command(54.0, 50.0) == 15.0
   expect empty.command(54.0, 50.0) == 30.0
 }
 
 test "a handover keeps the applied output, and then uses the new gains" {
   rivals = each(1, 0)
-  var bank = Supervisor([gentle, brisk][..1 + rivals], brisk, usual, rest)
+  var bank = Supervisor([soft, firm][..1 + rivals], firm, quick, steady)
 
   // If the error then falls from 48 to 8, five sixths of the 10 that it caused go with it.
   (first_target, next) = each((50.0, 28.0), (90.0, 28.0 - 10.0 * 5.0 / 6.0))
   _ = bank.command(first_target, 42.0)
   expect bank.observe(upset) is not none
-  expect bank.gains() == brisk
+  expect bank.gains() == firm
   expect bank.command(50.0, 42.0) == 20.0
   expect bank.observe(upset) is none
   expect (bank.command(50.0, 42.0) - next).abs() < 1e-12
@@ -61,7 +41,7 @@ test "a handover keeps the applied output, and then uses the new gains" {
 
 test "the integral gain is per second, from the start and after a handover" {
   (period, seconds) = each((250ms, 0.25), (2s, 2.0))
-  var bank = Supervisor([gentle], brisk, Settings { ..usual, period, score_limit: 0.5 }, rest)
+  var bank = Supervisor([soft], firm, Settings { ..quick, period, score_limit: 0.5 }, steady)
   first = control(edit bank, 50.0, 42.0)
   expect first == 18.0 + 2.0 * seconds and bank.in_charge() == :fallback
   expect control(edit bank, 50.0, 42.0) == first
@@ -69,7 +49,7 @@ test "the integral gain is per second, from the start and after a handover" {
 }
 
 test "a cooler's handover has no bump, at the first command or the second" {
-  var bank = Supervisor([cooling(gentle)], cooling(brisk), usual, rest)
+  var bank = Supervisor([cooling(soft)], cooling(firm), quick, steady)
   expect control(edit bank, 50.0, 58.0) == 20.0 and bank.in_charge() == :fallback
   expect control(edit bank, 50.0, 58.0) == 20.0
   expect control(edit bank, 50.0, 58.0) == 28.0
@@ -87,16 +67,16 @@ test "a sensor fault that lasts through a handover doesn't wind the new controll
   var bank = new_bank()
   for _ in 0..2 { _ = control(edit bank, 50.0, fault) }
   expect bank.in_charge() == :fallback
-  expect control(edit bank, 50.0, 50.0) == rest.applied
+  expect control(edit bank, 50.0, 50.0) == steady.applied
 
   // The fault set the carryover up, so the response is sluggish until that has faded.
   expect bank.command(50.0, measurement).to_fixed(4) == sluggish
-  for _ in 0..200 { expect control(edit bank, 50.0, 50.0) == rest.applied }
+  for _ in 0..200 { expect control(edit bank, 50.0, 50.0) == steady.applied }
   expect control(edit bank, 50.0, measurement) == next
 }
 
 test "a wild report of the applied output doesn't wind the controller up" {
-  var bank = Supervisor([], gentle, usual, rest)
+  var bank = Supervisor([], soft, quick, steady)
   _ = bank.command(50.0, 54.0)
   _ = bank.observe(Sample { applied: 65535.0, measurement: 54.0 })
   expect control(edit bank, 50.0, 54.0) == 23.0
@@ -138,7 +118,7 @@ test "a reset only lasts once the candidate's score has recovered" {
 }
 
 test "a reset forgives a remembered score, but gives no head start" {
-  var bank = new_bank(Settings { ..usual, memory: 24h })
+  var bank = new_bank(Settings { ..quick, memory: 24h })
   for _ in 0..200 { _ = bank.observe(upset) }
   expect bank.scores()[0] > 2.0
   bank.reset(0)
@@ -148,7 +128,7 @@ test "a reset forgives a remembered score, but gives no head start" {
 }
 
 test "a reset forgives only the fallback and the candidate that it names" {
-  var bank = Supervisor([gentle, gentle], gentle, usual, rest)
+  var bank = Supervisor([soft, soft], soft, quick, steady)
   _ = bank.observe(upset)
   bad_score = bank.fallback_score()
   expect bad_score > 2.0
@@ -166,7 +146,7 @@ test "resetting a candidate that isn't ruled out doesn't cut the fallback's scor
 }
 
 test "a reset leaves the fallback its means, and any score that's under the limit" {
-  var bank = Supervisor([gentle], each(gentle, brisk), usual, rest)
+  var bank = Supervisor([soft], each(soft, firm), quick, steady)
   _ = bank.observe(upset)
   var untouched = copy bank
   bank.reset(0)
@@ -181,7 +161,7 @@ test "a reset leaves the fallback its means, and any score that's under the limi
 
 test "a reset leaves the fallback's output alone, during the handover and after it" {
   reset_at = each(0..3)
-  var bank = Supervisor([gentle], brisk, usual, rest)
+  var bank = Supervisor([soft], firm, quick, steady)
   expect control(edit bank, 50.0, 42.0) == 20.0 and bank.in_charge() == :fallback
   for at, expected in [20.0, 28.0, 36.0] {
     if at == reset_at { bank.reset(0) }
@@ -205,14 +185,14 @@ test "a refused sample with no command before it changes nothing" {
 }
 
 test "a sample that only overflows the fallback's score changes nothing" {
-  before = Supervisor([brisk], Gains { proportional: 0.0, integral: 1e-200 }, usual, rest)
+  before = Supervisor([firm], Gains { proportional: 0.0, integral: 1e-200 }, quick, steady)
   var bank = copy before
   expect bank.observe(upset) fails :too_large
   expect bank == before
 }
 
 test "a sample that only overflows a later candidate's score changes nothing" {
-  before = Supervisor([brisk, Gains { proportional: 0.0, integral: 1e-200 }], brisk, usual, rest)
+  before = Supervisor([firm, Gains { proportional: 0.0, integral: 1e-200 }], firm, quick, steady)
   var bank = copy before
   expect bank.observe(upset) fails :too_large
   expect bank == before
@@ -221,63 +201,65 @@ test "a sample that only overflows a later candidate's score changes nothing" {
 test "a sample or a start may be as large as 1e100, and no larger" {
   sign = each(1.0, -1.0)
   largest = Sample { applied: sign * 1e100, measurement: sign * 1e100 }
-  beyond =
-    each(Sample { ..rest, applied: sign * 1.1e100 }, Sample { ..rest, measurement: sign * 1.1e100 })
-  var bank = Supervisor([gentle], brisk, usual, largest)
-  expect bank.observe(rest) succeeds
+  beyond = each(
+    Sample { ..steady, applied: sign * 1.1e100 },
+    Sample { ..steady, measurement: sign * 1.1e100 },
+  )
+  var bank = Supervisor([soft], firm, quick, largest)
+  expect bank.observe(steady) succeeds
   expect bank.observe(largest) succeeds
   expect bank.observe(beyond) fails :too_large
-  expect Supervisor([gentle], brisk, usual, beyond) fails :bad_start
+  expect Supervisor([soft], firm, quick, beyond) fails :bad_start
 }
 
 test "a bad setting is named" {
   bad = each(-1.0, F64.nan())
-  expect new_bank(Settings { ..usual, period: 0s }) fails :bad_setting(:period)
-  expect new_bank(Settings { ..usual, averaging_time: 0s }) fails :bad_setting(:averaging_time)
-  expect new_bank(Settings { ..usual, memory: 0s }) fails :bad_setting(:memory)
-  expect new_bank(Settings { ..usual, minimum_stay: -1s }) fails :bad_setting(:minimum_stay)
-  expect new_bank(Settings { ..usual, margin: bad }) fails :bad_setting(:margin)
-  expect new_bank(Settings { ..usual, score_limit: bad }) fails :bad_setting(:score_limit)
+  expect new_bank(Settings { ..quick, period: 0s }) fails :bad_setting(:period)
+  expect new_bank(Settings { ..quick, averaging_time: 0s }) fails :bad_setting(:averaging_time)
+  expect new_bank(Settings { ..quick, memory: 0s }) fails :bad_setting(:memory)
+  expect new_bank(Settings { ..quick, minimum_stay: -1s }) fails :bad_setting(:minimum_stay)
+  expect new_bank(Settings { ..quick, margin: bad }) fails :bad_setting(:margin)
+  expect new_bank(Settings { ..quick, score_limit: bad }) fails :bad_setting(:score_limit)
   output_limits = Limits { low: 0.0, high: bad }
-  expect new_bank(Settings { ..usual, output_limits }) fails :bad_setting(:output_limits)
+  expect new_bank(Settings { ..quick, output_limits }) fails :bad_setting(:output_limits)
   for tolerance in [bad, 0.0, 1e-200, 1e200] {
-    expect new_bank(Settings { ..usual, tolerance }) fails :bad_setting(:tolerance)
+    expect new_bank(Settings { ..quick, tolerance }) fails :bad_setting(:tolerance)
   }
 }
 
 test "a sensor range needs its low end below its high end" {
   (low, high) = each((5.0, 5.0), (120.0, 0.0), (F64.nan(), 120.0), (0.0, F64.nan()))
   sensor_range = Limits { low, high }
-  expect new_bank(Settings { ..usual, sensor_range }) fails :bad_setting(:sensor_range)
+  expect new_bank(Settings { ..quick, sensor_range }) fails :bad_setting(:sensor_range)
 }
 
 test "either end of a sensor range may be infinite, and by default both are" {
   sensor_range = Limits { low: each(0.0, -F64.infinity()), high: each(120.0, F64.infinity()) }
-  expect new_bank(Settings { ..usual, sensor_range }) succeeds
-  expect usual.sensor_range == Limits { low: -F64.infinity(), high: F64.infinity() }
+  expect new_bank(Settings { ..quick, sensor_range }) succeeds
+  expect quick.sensor_range == Limits { low: -F64.infinity(), high: F64.infinity() }
 }
 
 test "a bad bank or start is refused" {
   crossed = Gains { proportional: 1.0, integral: -1.0 }
   cooler = Gains { proportional: -1.0, integral: -1.0 }
-  expect Supervisor([gentle, crossed], gentle, usual, rest) fails :bad_gains(:candidate(1))
-  expect Supervisor([gentle], crossed, usual, rest) fails :bad_gains(:fallback)
-  expect Supervisor([gentle, cooler], gentle, usual, rest) fails :opposes_fallback(1)
-  expect Supervisor([], gentle, usual, Sample { ..rest, applied: F64.nan() }) fails :bad_start
-  expect Supervisor([cooler], cooler, usual, rest).in_charge() == :candidate(0)
+  expect Supervisor([soft, crossed], soft, quick, steady) fails :bad_gains(:candidate(1))
+  expect Supervisor([soft], crossed, quick, steady) fails :bad_gains(:fallback)
+  expect Supervisor([soft, cooler], soft, quick, steady) fails :opposes_fallback(1)
+  expect Supervisor([], soft, quick, Sample { ..steady, applied: F64.nan() }) fails :bad_start
+  expect Supervisor([cooler], cooler, quick, steady).in_charge() == :candidate(0)
 }
 
 test "a bank's direction is judged both ways, and without a proportional gain" {
   warming = Gains { proportional: 0.0, integral: 1.0 }
-  expect Supervisor([gentle], cooling(gentle), usual, rest) fails :opposes_fallback(0)
-  expect Supervisor([cooling(warming)], warming, usual, rest) fails :opposes_fallback(0)
-  expect Supervisor([cooling(warming)], cooling(gentle), usual, rest) succeeds
+  expect Supervisor([soft], cooling(soft), quick, steady) fails :opposes_fallback(0)
+  expect Supervisor([cooling(warming)], warming, quick, steady) fails :opposes_fallback(0)
+  expect Supervisor([cooling(warming)], cooling(soft), quick, steady) succeeds
 }
 
 test "the default margin and score limit are the documented ones" {
   settings = Settings {
     period: 1s,
-    output_limits: usual.output_limits,
+    output_limits: quick.output_limits,
     averaging_time: 10s,
     memory: 100s,
     tolerance: 1.0,

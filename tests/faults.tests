@@ -1,10 +1,9 @@
 // Gives the supervisor wild readings, and checks what's left of them once the sensor has recovered.
 import supervisor { Limits, Sample, Settings, Supervisor }
 import ./helpers { control, no_limits }
-import ./rig { Rig, brisk, cautious, moderate, usual }
+import ./rig { Rig, brisk, cautious, moderate, rest, usual }
 
 const target = 45.0
-const rest = Sample { applied: 36.0, measurement: target }
 
 // Two seconds at full power warm this water by 13 degrees. That's the fault itself, or the fault
 // and the command that repeats its output. The brisk gains overshoot to 39 in correcting that.

@@ -1,6 +1,6 @@
 // Checks the text of each error, and of the controllers in a handover.
 import supervisor { Gains, Sample, Settings, Supervisor }
-import ./rig { cautious, ranged }
+import ./rig { cautious, ranged, rest }
 
 data Setup { candidates: List<Gains>, fallback: Gains, settings: Settings, start: Sample }
 
@@ -36,9 +36,7 @@ test "a setup with many faults reports its settings first, then its gains, and t
 
 type Call = command(F64) | observe(F64) | reset(Int) | reset_in(Int, Int)
 
-fn new_bank() -> Supervisor {
-  Supervisor([cautious], cautious, ranged, Sample { applied: 36.0, measurement: 45.0 })
-}
+fn new_bank() -> Supervisor { Supervisor([cautious], cautious, ranged, rest) }
 
 fn answer_to(call: Call) -> Text {
   var bank = new_bank()

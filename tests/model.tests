@@ -12,7 +12,12 @@ const settings = Settings {
   minimum_stay: 1s,
 }
 
-const banded = Settings { ..settings, boundaries: [2.0, 5.0], deadband: 1.0, settling_time: 700ms }
+const with_bands = Settings {
+  ..settings,
+  boundaries: [2.0, 5.0],
+  deadband: 1.0,
+  settling_time: 700ms,
+}
 
 // What's left of a mean, and of a score, after one of those periods.
 const mean_fade = 0.8
@@ -20,7 +25,7 @@ const score_fade = 0.9
 
 const start = Sample { applied: 4.0, measurement: 20.0 }
 
-const candidates = [
+const rivals = [
   Gains { proportional: 0.0, integral: 0.3 },
   Gains { proportional: 2.0, integral: 0.1 },
 ]
@@ -115,7 +120,7 @@ fn plain_score(gains: Gains, first: Sample, history: [Sample], band: Int) -> F64
 }
 
 fn expect_plain_scores(first: Sample, history: [Sample], chosen: Settings = settings) {
-  var bank = Supervisor(candidates, fallback, chosen, first)
+  var bank = Supervisor(rivals, fallback, chosen, first)
   for sample in history { _ = bank.observe(sample) }
 
   present = bands_for(first, history)[history.size]
@@ -123,7 +128,7 @@ fn expect_plain_scores(first: Sample, history: [Sample], chosen: Settings = sett
   expect bank.fallback_score() == bank.fallback_score_in(present)
   for band in 0..bank.band_count() {
     for index, score in bank.scores_in(band) {
-      expect (score - plain_score(candidates[index], first, history, band)).abs() < 1e-9
+      expect (score - plain_score(rivals[index], first, history, band)).abs() < 1e-9
     }
 
     expect (bank.fallback_score_in(band) - plain_score(fallback, first, history, band)).abs() < 1e-9
@@ -178,7 +183,7 @@ test "so it is in every band, wherever the load goes" (
     }
   }
 
-  expect_plain_scores(Sample { ..start, load: F64(first_load) }, history, banded)
+  expect_plain_scores(Sample { ..start, load: F64(first_load) }, history, with_bands)
 }
 
 test "so it is over a long run, which returns to each band many times" {
@@ -190,13 +195,13 @@ test "so it is over a long run, which returns to each band many times" {
     history.push(Sample { ..sample, measurement: F64(rng.below(40)) })
   }
 
-  expect_plain_scores(first, history, banded)
+  expect_plain_scores(first, history, with_bands)
 }
 
 test "no wild sample stops any band from accepting ordinary ones" (wild: List<Sample>) {
   output_limits = each(settings.output_limits, no_limits)
-  chosen = Settings { ..banded, output_limits, settling_time: each(0s, 700ms) }
-  var bank = Supervisor(candidates, fallback, chosen, Sample { ..start, load: 3.0 })
+  chosen = Settings { ..with_bands, output_limits, settling_time: each(0s, 700ms) }
+  var bank = Supervisor(rivals, fallback, chosen, Sample { ..start, load: 3.0 })
   _ = bank.observe(Sample { applied: each(4.0, 1e100), measurement: each(20.0, -1e100) })
   for sample in wild {
     _ = bank.observe(sample) catch _ { none }
@@ -208,7 +213,7 @@ test "no wild sample stops any band from accepting ordinary ones" (wild: List<Sa
 }
 
 test "no wild reading stops it from accepting ordinary ones afterward" (target: F64, wild: Sample) {
-  var bank = Supervisor(candidates, fallback, settings, start)
+  var bank = Supervisor(rivals, fallback, settings, start)
   _ = bank.command(target, wild.measurement) catch _ { 0.0 }
   _ = bank.observe(wild) catch _ { none }
 
@@ -219,7 +224,7 @@ test "no wild reading stops it from accepting ordinary ones afterward" (target: 
 }
 
 test "an output that only just fits the arithmetic doesn't lock ordinary samples out" {
-  var bank = Supervisor(candidates, fallback, settings, start)
+  var bank = Supervisor(rivals, fallback, settings, start)
   expect bank.observe(Sample { ..start, applied: 1.8e153 }) fails :too_large
   expect bank.observe(start) is none
 }
@@ -229,7 +234,7 @@ test "there's a way back from every point of a runaway" {
   (output_scale, reading_scale) = each((1.0, 0.0), (0.0, 1.0), (1.0, -1.0))
   growth = each(1.1, -1.1)
   chosen = Settings { ..settings, output_limits: each(settings.output_limits, no_limits) }
-  var bank = Supervisor(candidates, fallback, chosen, start), size = 1.0
+  var bank = Supervisor(rivals, fallback, chosen, start), size = 1.0
   while size.is_finite() {
     wild = Sample { applied: output_scale * size, measurement: reading_scale * size }
     _ = bank.observe(wild) catch :too_large { none }

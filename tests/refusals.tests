@@ -1,14 +1,12 @@
 // Has samples refused at any point in a period, and checks what becomes of its commands.
 import supervisor { Gains, Limits, Sample, Settings, Supervisor }
-import ./rig { candidates, usual }
+import ./rig { candidates, rest, usual }
 
 const settings = Settings {
   ..usual,
   output_limits: Limits { low: 0.0, high: F64.infinity() },
   sensor_range: Limits { low: 0.0, high: 120.0 },
 }
-
-const rest = Sample { applied: 36.0, measurement: 45.0 }
 
 // An output of 1e100 overflows the score of these gains.
 const faint = Gains { proportional: 0.0, integral: 1e-60 }

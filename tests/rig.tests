@@ -20,6 +20,9 @@ pub const usual = Settings {
 pub const banded = Settings { ..usual, boundaries: [4.0, 8.0], deadband: 0.25 }
 pub const ranged = Settings { ..usual, sensor_range: Limits { low: 0.0, high: 120.0 } }
 
+// The heater stays like this at a flow of 12.
+pub const rest = Sample { applied: 36.0, measurement: 45.0 }
+
 pub data Rig {
   bank: Supervisor,
   water: Heater,

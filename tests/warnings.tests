@@ -1,9 +1,7 @@
 // Pins the answers that can surprise a user, and that README.md has to warn of.
 import supervisor { Controller, Gains, Sample, Settings, Supervisor }
 import ./helpers { control, rounded, ruled_out }
-import ./rig { Rig, banded, brisk, candidates, cautious, ranged, usual }
-
-const rest = Sample { applied: 36.0, measurement: 45.0 }
+import ./rig { Rig, banded, brisk, candidates, cautious, ranged, rest, usual }
 
 test "trying a refused sample again counts as manual control" {
   (is_refused, commands) = each((true, "49.125 49.750 49.643"), (false, "49.750 50.375 43.125"))

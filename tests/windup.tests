@@ -4,11 +4,11 @@ import ./helpers { rounded }
 import ./rig { Rig, cautious, ranged, usual }
 
 const integral_only = Gains { proportional: 0.0, integral: 0.01 }
-const rest = Sample { applied: 18.0, measurement: 45.0 }
+const low_flow_rest = Sample { applied: 18.0, measurement: 45.0 }  // At a flow of 6.
 
 // The sensor reads -9999 at second 0 alone. If that's refused, the heater gets 0.
 fn after_wild_reading(gains: Gains, settings: Settings) -> Rig {
-  var plant = Rig { ..Rig([], 6.0), bank: Supervisor([], gains, settings, rest) }
+  var plant = Rig { ..Rig([], 6.0), bank: Supervisor([], gains, settings, low_flow_rest) }
   applied = plant.bank.command(45.0, -9999.0) catch :out_of_range { 0.0 }
   _ = plant.bank.observe(Sample { applied, measurement: -9999.0 }) catch :out_of_range { none }
   plant.heat(applied)
@@ -41,7 +41,8 @@ test "with any gains, a reading leaves no more in the integral term than plain i
   }
 
   output_limits = Limits { low: each(0.0, -F64.infinity()), high: each(100.0, F64.infinity()) }
-  var bank = Supervisor([], gains, Settings { ..usual, period: 500ms, output_limits }, rest)
+  var bank =
+    Supervisor([], gains, Settings { ..usual, period: 500ms, output_limits }, low_flow_rest)
   for reading in readings {
     measurement = F64(reading)
     before = bank.command(45.0, 45.0)  // On target, a command is the integral term alone.

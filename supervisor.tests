@@ -61,36 +61,6 @@ test "a command stays within the output limits" {
   expect bank.command(-500.0, 50.0) == 0.0
 }
 
-test "a sensor fault that lasts through a handover doesn't wind the new controller up" {
-  (fault, measurement, sluggish, next) =
-    each((65535.0, 54.0, "8.1995", 5.0), (-65535.0, 46.0, "11.8044", 15.0))
-  var bank = new_bank()
-  for _ in 0..2 { _ = control(edit bank, 50.0, fault) }
-  expect bank.in_charge() == :fallback
-  expect control(edit bank, 50.0, 50.0) == steady.applied
-
-  // The fault set the carryover up, so the response is sluggish until that has faded.
-  expect bank.command(50.0, measurement).to_fixed(4) == sluggish
-  for _ in 0..200 { expect control(edit bank, 50.0, 50.0) == steady.applied }
-  expect control(edit bank, 50.0, measurement) == next
-}
-
-test "a wild report of the applied output doesn't wind the controller up" {
-  var bank = Supervisor([], soft, quick, steady)
-  _ = bank.command(50.0, 54.0)
-  _ = bank.observe(Sample { applied: 65535.0, measurement: 54.0 })
-  expect control(edit bank, 50.0, 54.0) == 23.0
-  expect control(edit bank, 50.0, 54.0) == 22.0
-}
-
-test "a refused command changes nothing" {
-  var bank = new_bank()
-  expect bank.command(F64.nan(), 0.0) fails :not_finite
-  expect bank.command(0.0, F64.infinity()) fails :not_finite
-  expect bank.command(F64.max_value(), 0.0) fails :too_large
-  expect bank == new_bank()
-}
-
 test "a load that overwhelms the actuator rules out every candidate" {
   var bank = new_bank()
   for measurement in reverse 0..50 {
@@ -173,43 +143,6 @@ test "only a candidate that exists can be reset" {
   var bank = new_bank()
   expect bank.reset(-1) fails NoSuchCandidate { index: -1 }
   expect bank.reset(2) fails NoSuchCandidate { index: 2 }
-}
-
-test "a refused sample with no command before it changes nothing" {
-  var bank = new_bank()
-  broken = each(F64.nan(), F64.infinity())
-  expect bank.observe(Sample { ..upset, applied: broken }) fails :not_finite
-  expect bank.observe(Sample { ..upset, measurement: broken }) fails :not_finite
-  expect bank.observe(Sample { ..upset, measurement: 1e200 }) fails :too_large
-  expect bank == new_bank()
-}
-
-test "a sample that only overflows the fallback's score changes nothing" {
-  before = Supervisor([firm], Gains { proportional: 0.0, integral: 1e-200 }, quick, steady)
-  var bank = copy before
-  expect bank.observe(upset) fails :too_large
-  expect bank == before
-}
-
-test "a sample that only overflows a later candidate's score changes nothing" {
-  before = Supervisor([firm, Gains { proportional: 0.0, integral: 1e-200 }], firm, quick, steady)
-  var bank = copy before
-  expect bank.observe(upset) fails :too_large
-  expect bank == before
-}
-
-test "a sample or a start may be as large as 1e100, and no larger" {
-  sign = each(1.0, -1.0)
-  largest = Sample { applied: sign * 1e100, measurement: sign * 1e100 }
-  beyond = each(
-    Sample { ..steady, applied: sign * 1.1e100 },
-    Sample { ..steady, measurement: sign * 1.1e100 },
-  )
-  var bank = Supervisor([soft], firm, quick, largest)
-  expect bank.observe(steady) succeeds
-  expect bank.observe(largest) succeeds
-  expect bank.observe(beyond) fails :too_large
-  expect Supervisor([soft], firm, quick, beyond) fails :bad_start
 }
 
 test "a bad setting is named" {

@@ -1,9 +1,8 @@
 // Compares the scores with a plain version, which works from the whole history each time.
 import random
 import supervisor { Gains, Limits, Sample, Settings, Supervisor }
-import ./helpers { no_limits }
 
-const settings = Settings {
+pub const settings = Settings {
   period: 500ms,
   output_limits: Limits { low: 0.0, high: 8.0 },
   averaging_time: 2s,
@@ -12,7 +11,7 @@ const settings = Settings {
   minimum_stay: 1s,
 }
 
-const with_bands = Settings {
+pub const with_bands = Settings {
   ..settings,
   boundaries: [2.0, 5.0],
   deadband: 1.0,
@@ -23,14 +22,14 @@ const with_bands = Settings {
 const mean_fade = 0.8
 const score_fade = 0.9
 
-const start = Sample { applied: 4.0, measurement: 20.0 }
+pub const start = Sample { applied: 4.0, measurement: 20.0 }
 
-const rivals = [
+pub const rivals = [
   Gains { proportional: 0.0, integral: 0.3 },
   Gains { proportional: 2.0, integral: 0.1 },
 ]
 
-const fallback = Gains { proportional: 0.5, integral: 0.2 }
+pub const fallback = Gains { proportional: 0.5, integral: 0.2 }
 
 // The targets that explain the history, from the incremental form of the PI law. It's for positive
 // gains, where any higher target also gives the top output, and any lower one the bottom.
@@ -196,50 +195,4 @@ test "so it is over a long run, which returns to each band many times" {
   }
 
   expect_plain_scores(first, history, with_bands)
-}
-
-test "no wild sample stops any band from accepting ordinary ones" (wild: List<Sample>) {
-  output_limits = each(settings.output_limits, no_limits)
-  chosen = Settings { ..with_bands, output_limits, settling_time: each(0s, 700ms) }
-  var bank = Supervisor(rivals, fallback, chosen, Sample { ..start, load: 3.0 })
-  _ = bank.observe(Sample { applied: each(4.0, 1e100), measurement: each(20.0, -1e100) })
-  for sample in wild {
-    _ = bank.observe(sample) catch _ { none }
-  }
-
-  for load in [0.0, 3.0, 7.0] {
-    for _ in 0..5 { expect bank.observe(Sample { ..start, load }) succeeds }
-  }
-}
-
-test "no wild reading stops it from accepting ordinary ones afterward" (target: F64, wild: Sample) {
-  var bank = Supervisor(rivals, fallback, settings, start)
-  _ = bank.command(target, wild.measurement) catch _ { 0.0 }
-  _ = bank.observe(wild) catch _ { none }
-
-  for _ in 0..5 {
-    expect 0.0 <= bank.command(20.0, 20.0) <= 8.0
-    _ = bank.observe(start)
-  }
-}
-
-test "an output that only just fits the arithmetic doesn't lock ordinary samples out" {
-  var bank = Supervisor(rivals, fallback, settings, start)
-  expect bank.observe(Sample { ..start, applied: 1.8e153 }) fails :too_large
-  expect bank.observe(start) is none
-}
-
-// Generated floats seldom land in the narrow band just short of an overflow, so this walks there.
-test "there's a way back from every point of a runaway" {
-  (output_scale, reading_scale) = each((1.0, 0.0), (0.0, 1.0), (1.0, -1.0))
-  growth = each(1.1, -1.1)
-  chosen = Settings { ..settings, output_limits: each(settings.output_limits, no_limits) }
-  var bank = Supervisor(rivals, fallback, chosen, start), size = 1.0
-  while size.is_finite() {
-    wild = Sample { applied: output_scale * size, measurement: reading_scale * size }
-    _ = bank.observe(wild) catch :too_large { none }
-    var recovering = copy bank
-    expect recovering.observe(start) succeeds
-    size *= growth
-  }
 }

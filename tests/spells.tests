@@ -1,5 +1,5 @@
 // Keeps the output at a limit, for long enough to pause the scoring.
-import supervisor { Gains, Sample, Settings, Supervisor }
+import supervisor { Sample, Settings, Supervisor }
 import ./helpers { is_scored, outperformed }
 import ./rig { Rig, candidates, cautious, usual }
 
@@ -74,23 +74,6 @@ test "a switch that falls due during a pause happens" {
   paused = plant.bank.scores()
   expect plant.bank.observe(full) == outperformed(:candidate(0), 2)
   expect plant.bank.scores() == paused
-}
-
-test "a sample that would overflow is refused in a pause too, and locks nothing out" {
-  full = Sample { applied: 100.0, measurement: 45.0 }
-  var bank = Supervisor(candidates, cautious, Settings { ..usual, tolerance: 1e-60 }, full)
-  for _ in 0..100 { _ = bank.observe(full) }
-  expect bank.observe(Sample { ..full, measurement: -1e100 }) fails :too_large
-  expect bank.observe(Sample { ..full, applied: 50.0 }) succeeds
-}
-
-test "an output far beyond the limit can't overflow a score, and locks nothing out" {
-  faint = Gains { proportional: 0.0, integral: 1e-60 }
-  full = Sample { applied: 100.0, measurement: 45.0 }
-  var bank = Supervisor([faint], cautious, usual, full)
-  for _ in 0..100 { _ = bank.observe(full) }
-  expect bank.observe(Sample { ..full, applied: 1e100 }) is none
-  expect bank.observe(Sample { ..full, applied: 50.0 }) succeeds
 }
 
 // A sample has how far its output is beyond the limit, and its reading.

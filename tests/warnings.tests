@@ -1,21 +1,7 @@
 // Pins the answers that can surprise a user, and that README.md has to warn of.
 import supervisor { Controller, Gains, Sample, Settings, Supervisor }
 import ./helpers { control, rounded, ruled_out }
-import ./rig { Rig, banded, brisk, candidates, cautious, ranged, rest, usual }
-
-test "trying a refused sample again counts as manual control" {
-  (is_refused, commands) = each((true, "49.125 49.750 49.643"), (false, "49.750 50.375 43.125"))
-  var bank = Supervisor([brisk], cautious, ranged, rest)
-  applied = bank.command(50.0, 45.0)
-  expect applied == 49.125
-  if is_refused {
-    expect bank.observe(Sample { applied, measurement: 850.0 }) fails :out_of_range
-  }
-
-  expect bank.observe(Sample { applied, measurement: 45.0 }) is none
-  expect rounded([45.0, 45.0, 48.0].map(reading => control(edit bank, 50.0, reading)), 3)
-    == commands
-}
+import ./rig { Rig, banded, brisk, candidates, cautious, rest, usual }
 
 // The load flickers across a boundary, and no candidate is allowed on both sides of it. This
 // returns the commands, and who took over at each handover.

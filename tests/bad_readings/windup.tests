@@ -1,7 +1,7 @@
-// Checks how much of a wild reading stays in the integral term, with and without a sensor's range.
+// Checks how much of a wild measurement stays in the integral term.
 import supervisor { Gains, Limits, Sample, Settings, Supervisor }
-import ./helpers { rounded }
-import ./rig { Rig, cautious, ranged, usual }
+import ../helpers { rounded }
+import ../rig { Rig, cautious, ranged, usual }
 
 const integral_only = Gains { proportional: 0.0, integral: 0.01 }
 const low_flow_rest = Sample { applied: 18.0, measurement: 45.0 }  // At a flow of 6.

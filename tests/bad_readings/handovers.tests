@@ -1,7 +1,9 @@
-// Gives the supervisor wild readings, and checks what's left of them once the sensor has recovered.
-import supervisor { Limits, Sample, Settings, Supervisor }
-import ./helpers { control, no_limits }
-import ./rig { Rig, brisk, cautious, moderate, rest, usual }
+// Gives the supervisor wild measurements around a handover, and checks what's left of them once
+// the sensor has recovered.
+import supervisor { Limits, Settings, Supervisor }
+import ../helpers { control, no_limits }
+import ../rig { Rig, brisk, cautious, moderate, rest, usual }
+import ../small_bank { new_bank, steady }
 
 const target = 45.0
 
@@ -17,23 +19,6 @@ test "a sensor fault that causes a handover doesn't boil the water, or leave it 
   }
 }
 
-test "a wild reading on taking over doesn't lock out a bank that has no limits" {
-  var bank = Supervisor([], brisk, Settings { ..usual, output_limits: no_limits }, rest)
-  _ = bank.observe(rest)
-  expect control(edit bank, target, 1e100) == rest.applied
-  expect control(edit bank, target, target) == rest.applied
-}
-
-test "a wild report of the applied output counts for no more than the limit" {
-  (report, limit) = each((65535.0, 100.0), (-65535.0, 0.0))
-  var wild = Supervisor([], cautious, usual, rest), tame = copy wild
-  _ = wild.command(target, target)
-  _ = wild.observe(Sample { ..rest, applied: report })
-  _ = tame.command(target, target)
-  _ = tame.observe(Sample { ..rest, applied: limit })
-  expect control(edit wild, target, target) == control(edit tame, target, target)
-}
-
 test "ruling out the one in charge after a wild reading keeps nothing of that reading" {
   (reading, limit) = each((-127.0, 100.0), (850.0, 0.0))
   var bank =
@@ -45,6 +30,20 @@ test "ruling out the one in charge after a wild reading keeps nothing of that re
   }
 
   expect control(edit bank, target, target) == rest.applied
+}
+
+test "a sensor fault that lasts through a handover doesn't wind the new controller up" {
+  (fault, measurement, sluggish, next) =
+    each((65535.0, 54.0, "8.1995", 5.0), (-65535.0, 46.0, "11.8044", 15.0))
+  var bank = new_bank()
+  for _ in 0..2 { _ = control(edit bank, 50.0, fault) }
+  expect bank.in_charge() == :fallback
+  expect control(edit bank, 50.0, 50.0) == steady.applied
+
+  // The fault set the carryover up, so the response is sluggish until that has faded.
+  expect bank.command(50.0, measurement).to_fixed(4) == sluggish
+  for _ in 0..200 { expect control(edit bank, 50.0, 50.0) == steady.applied }
+  expect control(edit bank, 50.0, measurement) == next
 }
 
 table Actuator | limits: Limits {

@@ -1,7 +1,8 @@
 // Reports applied outputs that the actuator can't really give.
 import supervisor { Limits, Sample, Settings, Supervisor }
-import ./helpers { rounded, ruled_out }
-import ./rig { Rig, brisk, candidates, cautious, usual }
+import ../helpers { control, rounded, ruled_out }
+import ../rig { Rig, brisk, candidates, cautious, rest, usual }
+import ../small_bank { quick, soft, steady }
 
 test "an impossible applied output doesn't hide an oscillation" {
   var plant = Rig([brisk], 2.0)
@@ -18,6 +19,24 @@ test "it's scored as the limit, in a sample or a start" {
   var bank = Supervisor(candidates, cautious, usual, Sample { applied: first, measurement: 45.0 })
   _ = bank.observe(Sample { applied, measurement: 45.0 })
   expect rounded(bank.scores(), 4) == scores
+}
+
+test "a wild report of the applied output doesn't wind the controller up" {
+  var bank = Supervisor([], soft, quick, steady)
+  _ = bank.command(50.0, 54.0)
+  _ = bank.observe(Sample { applied: 65535.0, measurement: 54.0 })
+  expect control(edit bank, 50.0, 54.0) == 23.0
+  expect control(edit bank, 50.0, 54.0) == 22.0
+}
+
+test "a wild report of the applied output counts for no more than the limit" {
+  (report, limit) = each((65535.0, 100.0), (-65535.0, 0.0))
+  var wild = Supervisor([], cautious, usual, rest), tame = copy wild
+  _ = wild.command(45.0, 45.0)
+  _ = wild.observe(Sample { ..rest, applied: report })
+  _ = tame.command(45.0, 45.0)
+  _ = tame.observe(Sample { ..rest, applied: limit })
+  expect control(edit wild, 45.0, 45.0) == control(edit tame, 45.0, 45.0)
 }
 
 data Report { applied: i16, measurement: i8 }

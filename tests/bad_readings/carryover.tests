@@ -1,7 +1,7 @@
 // Gives bad readings to a controller that has just taken over, far from its target.
 import supervisor { Gains, Sample, Settings, Supervisor }
-import ./helpers { control, no_limits, rounded }
-import ./rig { Rig, brisk, candidates, cautious, usual }
+import ../helpers { control, no_limits, rounded }
+import ../rig { Rig, brisk, candidates, cautious, usual }
 
 test "a reading that's too hot, just after a handover, doesn't turn the heater up" {
   var plant = Rig(candidates, 6.0)
@@ -48,11 +48,11 @@ fn Takeover.gains_of(self, tuning: Tuning) -> Gains {
 fn Takeover.run(self) -> Supervisor {
   output_limits = if @has_limits { usual.output_limits } else { no_limits }
   settings = Settings { ..usual, output_limits, score_limit: F64.infinity() }
-  rest = Sample { applied: 50.0, measurement: 0.0 }
-  var bank = Supervisor([@gains_of(@from else @to)], @gains_of(@to), settings, rest)
+  start = Sample { applied: 50.0, measurement: 0.0 }
+  var bank = Supervisor([@gains_of(@from else @to)], @gains_of(@to), settings, start)
   _ = control(edit bank, 0.0, -F64(@error))
   expect bank.rule_out(0)?.to == :fallback
-  if @from is none { _ = bank.observe(rest) }
+  if @from is none { _ = bank.observe(start) }
   _ = control(edit bank, 0.0, -F64(@error))
   bank
 }

@@ -18,6 +18,8 @@ Scores and "ruled out" are those of the present band, unless a rule names anothe
 
 ## Other rules
 - The fallback is a controller of its own. To have its gains compete too, list them as a candidate as well.
+- A setup's errors come in this order: the settings as they're declared, the fallback, each candidate in turn, and the start.
+- The period, the averaging time, the memory and the tolerance have to be more than zero, and the tolerance's square has to be finite and more than zero. The stay, the margin, the score limit, the deadband and the settling time have to be zero or more, and the deadband has to be finite. A range's low end has to be below its high end.
 - Of a command's or a sample's errors, `not_finite` comes first, then `out_of_range`, then `too_large`, whichever of its numbers is at fault.
 - A tie never unseats the one in charge, even with a margin of zero.
 - Exactly the minimum stay, and exactly the margin, are enough. A score exactly at the limit isn't ruled out.
